@@ -1,0 +1,60 @@
+// Square patches, and the half motifs on their edges.
+
+pub type Motif = heart | house | tree | star | tulip | boat
+pub type End = top | bottom
+pub data Half { motif: Motif, end: End }
+
+// Returns the half that makes a whole motif with this one.
+pub fn Half.partner(self) -> Half {
+  claim result.motif == @motif and result.end != @end
+
+  Half { motif: @motif, end: if @end is :top { :bottom } else { :top } }
+}
+
+// The sides are in clockwise order, so a quarter turn takes each one to the next.
+pub type Side = north | east | south | west
+
+// A number of clockwise quarter turns.
+pub type Turns = Int where 0 <= it <= 3
+
+pub data Patch { north: Half, east: Half, south: Half, west: Half }
+
+pub fn Patch.edge(self, side: Side) -> Half {
+  match side {
+    :north => @north
+    :east => @east
+    :south => @south
+    :west => @west
+  }
+}
+
+pub fn Patch.turned(self, turns: Turns) -> Patch {
+  // Each edge moves clockwise by that many sides.
+  claim every from: Side, to: Side {
+    if Int(to) == (Int(from) + turns) % 4 { result.edge(to) == @edge(from) }
+  }
+
+  match turns {
+    0 => self
+    1 => Patch { north: @west, east: @north, south: @east, west: @south }
+    2 => Patch { north: @south, east: @west, south: @north, west: @east }
+    else => Patch { north: @east, east: @south, south: @west, west: @north }
+  }
+}
+
+// Whether no patch can be turned to look like another.
+pub fn are_all_different(patches: [Patch]) -> Bool {
+  claim result == every a in 0..patches.size, b in 0..patches.size, turns in 0..4 {
+    if a != b { patches[a].turned(turns) != patches[b] }
+  }
+
+  for a, first in patches {
+    for b, second in patches {
+      for turns in 0..4 {
+        if a != b and first.turned(turns) == second { return false }
+      }
+    }
+  }
+
+  true
+}

@@ -1,0 +1,16 @@
+// A short way for tests to write patches.
+import ./patches { Half, Motif, Patch }
+
+// The letters a to f stand for the motifs. A capital is a top half, and a small letter a bottom
+// one.
+pub fn half(letter: u8) -> Half {
+  motif = Motif.all[letter.lower_ascii() - 'a']
+  Half { motif, end: if letter == letter.lower_ascii() { :bottom } else { :top } }
+}
+
+// Reads four letters, clockwise from the north.
+pub fn patch(word: Str) -> Patch {
+  Patch { north: half(word[0]), east: half(word[1]), south: half(word[2]), west: half(word[3]) }
+}
+
+pub fn patch_list(words: Str) -> List<Patch> { words.words().map(word => patch(word)) }
