@@ -1,5 +1,6 @@
 // A short way for tests to write patches.
 import ./patches { Half, Motif, Patch }
+import ./quilts { Layout, Placement }
 
 // The letters a to f stand for the motifs. A capital is a top half, and a small letter a bottom
 // one.
@@ -14,3 +15,8 @@ pub fn patch(word: Str) -> Patch {
 }
 
 pub fn patch_list(words: Str) -> List<Patch> { words.words().map(word => patch(word)) }
+
+// Reads a layout such as "10 03": patch 1 as it is, and then patch 0 after three quarter turns.
+pub fn layout(words: Str) -> Layout {
+  words.words().map(word => Placement { patch: word[0] - '0', turns: word[1] - '0' })
+}
