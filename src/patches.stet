@@ -28,6 +28,15 @@ pub fn Patch.edge(self, side: Side) -> Half {
   }
 }
 
+pub fn Patch.set_edge(edit self, side: Side, half: Half) {
+  match side {
+    :north => @north = half
+    :east => @east = half
+    :south => @south = half
+    :west => @west = half
+  }
+}
+
 pub fn Patch.turned(self, turns: Turns) -> Patch {
   // Each edge moves clockwise by that many sides.
   claim every from: Side, to: Side {

@@ -1,5 +1,5 @@
 // What it means to lay patches out as a quilt, and when two layouts are the same quilt.
-import ./patches { Patch, Side, Turns }
+import ./patches { Half, Patch, Side, Turns }
 
 pub type Length = Int where 1 <= it <= 16
 
@@ -7,6 +7,11 @@ pub type Length = Int where 1 <= it <= 16
 pub data Shape { columns: Length, rows: Length }
 
 pub fn Shape.cells(self) -> Int { @columns * @rows }
+
+// How many ways a whole quilt can face and still have this shape.
+pub fn Shape.turnings(self) -> Int {
+  if @columns == @rows { 4 } else { 2 }
+}
 
 // Which patch lies in a cell, and how far it has been turned.
 pub data Placement { patch: Size, turns: Turns }
@@ -27,6 +32,8 @@ pub fn as_given(count: Size) -> Layout {
 
 // One side of one cell.
 pub data Edge { cell: Size, side: Side }
+
+pub fn Edge.half(self, patches: [Patch]) -> Half { patches[@cell].edge(@side) }
 
 // Two edges that touch.
 pub data Seam { first: Edge, second: Edge }

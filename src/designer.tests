@@ -1,0 +1,32 @@
+import ./patches { are_all_different }
+import ./samples { layout, patch_list }
+
+const nine = Shape { columns: 3, rows: 3 }
+const four_motifs: List<Motif> = [:heart, :house, :tree, :star]
+
+test "a design makes one quilt, which shows every motif" (seed: u64) {
+  var rng = random.new(seed)
+  patches = design(nine, four_motifs, edit rng).patches
+  layouts = solver.solve(nine, patches)
+  expect layouts.size == 4 and layouts.has(quilts.as_given(9))
+  expect Set.of(quilts.seams(9, 3).map(seam => seam.first.half(patches).motif))
+    == Set.of(four_motifs)
+}
+
+test "twin patches count as a second quilt, and are altered until they differ" {
+  square = Shape { columns: 2, rows: 2 }
+  twins = patch_list("EABE EEba baEE BEEA")
+  var rng = random.new(each(0..10))
+  expect solver.solve(square, twins).has(quilts.as_given(4)) and not are_all_different(twins)
+
+  altered = remove_rivals(square, four_motifs[..2], twins, edit rng) else panic("it gave up")
+  expect altered.first_count == solver.solve(square, twins).size / 4
+  expect altered.first_count > 1 and altered.alterations > 0
+  expect solver.solve(square, altered.patches).size == 4 and are_all_different(altered.patches)
+}
+
+test "only the seams that a rival makes up are altered" {
+  // Patch 3 is turned in its corner, so that its south meets patch 2, and its west meets patch 1.
+  edges = falsely_joined_edges(quilts.seams(4, 2), layout("00 10 20 31"))
+  expect edges.map(edge => "{edge.cell}{edge.side}") == ["2east", "3south", "1south", "3west"]
+}
