@@ -1,0 +1,52 @@
+// Makes a puzzle from a recipe. Only patches that pass the final check can become a Puzzle, and
+// only a Puzzle can be drawn.
+import random
+import ./cutting { Sheet }
+import ./designer
+import ./patches { Motif, are_all_different }
+import ./quilts { Shape }
+import ./solver
+
+// Fewer motifs make more false starts, so the larger quilts usually get more of them.
+pub table QuiltSize | shape: Shape                  | usual_motifs: MotifCount {
+  nine              | Shape { columns: 3, rows: 3 } | 4
+  ten               | Shape { columns: 2, rows: 5 } | 4
+  twelve            | Shape { columns: 3, rows: 4 } | 5
+  fourteen          | Shape { columns: 2, rows: 7 } | 5
+  fifteen           | Shape { columns: 3, rows: 5 } | 6
+  sixteen           | Shape { columns: 4, rows: 4 } | 6
+}
+
+// With three motifs, the larger quilts have too many rivals to count.
+pub type MotifCount = Int where 4 <= it <= 6
+
+pub data Recipe { size: QuiltSize, motifs: MotifCount, seed: u64 }
+
+pub type Puzzle { pub readonly shape: Shape, pub readonly sheet: Sheet }
+
+// Returns none unless the sheet keeps every rule.
+fn Puzzle.of(shape: Shape, take sheet: Sheet) -> Puzzle? {
+  require sheet.patches.size == shape.cells()
+
+  layouts = solver.solve(shape, sheet.patches)
+  if not layouts.has(sheet.answer) { return none }
+  if not layouts.all(layout => quilts.is_same_quilt(shape, sheet.answer, layout)) { return none }
+  if not are_all_different(sheet.patches) or not cutting.hides_answer(shape, sheet) { return none }
+  Puzzle { shape, sheet }
+}
+
+pub data Outcome {
+  puzzle: Puzzle,
+  first_count: Int,  // how many quilts there were before any edge was altered
+  alterations: Int,
+}
+
+pub fn make(recipe: Recipe) -> Outcome {
+  shape = recipe.size.shape
+  var rng = random.new(recipe.seed)
+  motifs = rng.sample(Motif.all, recipe.motifs)
+  design = designer.design(shape, motifs, edit rng)
+  sheet = cutting.scramble(shape, design.patches, edit rng)
+  puzzle = Puzzle.of(shape, sheet) else panic("the designed puzzle failed its final check")
+  Outcome { puzzle, first_count: design.first_count, alterations: design.alterations }
+}
