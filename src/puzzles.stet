@@ -17,6 +17,10 @@ pub table QuiltSize | shape: Shape                  | usual_motifs: MotifCount {
   sixteen           | Shape { columns: 4, rows: 4 } | 6
 }
 
+pub fn QuiltSize.of_count(patches: Int) -> QuiltSize? {
+  QuiltSize.all.first_where(size => size.shape.cells() == patches)
+}
+
 // With three motifs, the larger quilts have too many rivals to count.
 pub type MotifCount = Int where 4 <= it <= 6
 

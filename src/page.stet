@@ -1,0 +1,54 @@
+// Lays the puzzle out on one page. Lengths are in millimeters.
+import markup
+import ./cutting
+import ./drawing { patch_units }
+import ./puzzles { Puzzle, Recipe }
+
+data Area { left: F64, top: F64, width: F64, height: F64 }
+
+// This fits inside a printer's margins on both A4 and Letter paper.
+const page_width = 190
+const page_height = 254
+
+const patches_area = Area { left: 3.0, top: 27.0, width: 184.0, height: 168.0 }
+
+// Room for scissors between the patches, in a patch's own units.
+const cutting_gap = 6
+
+pub fn svg(recipe: Recipe, puzzle: Puzzle) -> Text {
+  page: Html = """
+    <svg xmlns="http://www.w3.org/2000/svg" width="{page_width}mm" height="{page_height}mm" viewBox="0 0 {page_width} {page_height}" font-family="Georgia, 'DejaVu Serif', serif" font-size="3.4" fill="#3d3229">
+    <title>Quilt Squares That Match, no. {recipe.seed}</title>
+    {drawing.fabrics}<rect width="{page_width}" height="{page_height}" fill="#fff"/>
+    {cutting_sheet(recipe, puzzle)}</svg>
+
+    """
+
+  page.xml()
+}
+
+fn cutting_sheet(recipe: Recipe, puzzle: Puzzle) -> Html {
+  patches = puzzle.sheet.patches
+  columns = cutting.columns(patches.size)
+  width = columns * (patch_units + cutting_gap) - cutting_gap
+  height = patches.size.ceil_div(columns) * (patch_units + cutting_gap) - cutting_gap
+  """
+    <g id="cutting-sheet" text-anchor="middle">
+    <text x="95" y="9" font-size="7.5" fill="#841a2a">Quilt Squares That Match</text>
+    <text x="95" y="16.5">Cut out the {patches.size} patches. Move and turn them to make a {puzzle.shape.columns} by {puzzle.shape.rows} quilt, so that wherever</text>
+    <text x="95" y="21.5">two patches meet, a top and a bottom make a whole picture. There is just one such quilt.</text>
+    {centered(patches_area, width, height, drawing.grid(patches, columns, cutting_gap))}<text x="95" y="199.5" font-size="2.6">Puzzle no. {recipe.seed}</text>
+    </g>
+
+    """
+}
+
+// Makes a picture of this width and height as large as the area allows.
+fn centered(area: Area, width: Int, height: Int, picture: List<Html>) -> Html {
+  scale = min(area.width / F64(width), area.height / F64(height))
+  left = area.left + (area.width - scale * F64(width)) / 2.0
+  top = area.top + (area.height - scale * F64(height)) / 2.0
+  "<g transform=\"translate({rounded(left)} {rounded(top)}) scale({rounded(scale)})\">\n{picture}</g>\n"
+}
+
+fn rounded(number: F64) -> F64 { (number * 10_000.0).round() / 10_000.0 }
