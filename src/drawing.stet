@@ -4,13 +4,14 @@ import ./patches { Half, Patch, Side }
 
 // Each motif is drawn whole and upright, on a diamond that's 100 units across, and has its name as
 // its id. The clips "top" and "bottom" cut it in two. "trim" goes over each patch, and has to look
-// the same after a quarter turn, or it would show which way is up.
+// the same after a quarter turn, or it would show which way is up. Its outline is as thick as the
+// surrounding group says.
 pub const fabrics: Html = embed "fabrics.svg"
 
 pub const patch_units = 100
 
 // Returns rows of patches, with the top left corner at the origin.
-pub fn grid(patches: [Patch], columns: Int, gap: Int) -> List<Html> {
+pub fn grid(patches: [Patch], columns: Int, gap: Int) -> Html {
   var drawn = List<Html>()
   for at, patch in patches {
     x = at % columns * (patch_units + gap) + patch_units / 2
@@ -21,7 +22,7 @@ pub fn grid(patches: [Patch], columns: Int, gap: Int) -> List<Html> {
     )
   }
 
-  drawn
+  "{drawn}"
 }
 
 // A top half stands upright on the south edge, and a bottom half hangs from the north edge. From

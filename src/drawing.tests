@@ -18,7 +18,7 @@ test "the halves of a motif lie the same way across an upright seam" {
 }
 
 test "patches are drawn in reading order" {
-  drawn = grid(patch_list("AAAA BBBB CCCC"), 2, 10)
-  expect drawn[1].text().contains(`translate(160 50)"><use href="#house"`)
-  expect drawn[2].text().contains(`translate(50 160)"><use href="#tree"`)
+  drawn = grid(patch_list("AAAA BBBB CCCC"), 2, 10).text()
+  expect drawn.contains(`translate(160 50)"><use href="#house"`)
+  expect drawn.contains(`translate(50 160)"><use href="#tree"`)
 }

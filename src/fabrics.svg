@@ -55,6 +55,6 @@
 <path d="M-50-50L50 50M50-50L-50 50" stroke="#fffaf0" stroke-width="1.4"/>
 <circle r="4.5" fill="#fffaf0" stroke="#8a7a68" stroke-width="0.6"/>
 <g fill="#8a7a68"><circle cx="-1.3" cy="-1.3" r="0.7"/><circle cx="1.3" cy="-1.3" r="0.7"/><circle cx="1.3" cy="1.3" r="0.7"/><circle cx="-1.3" cy="1.3" r="0.7"/></g>
-<rect x="-50" y="-50" width="100" height="100" fill="none" stroke="#4a3f35" stroke-width="0.5"/>
+<rect x="-50" y="-50" width="100" height="100" fill="none" stroke="#4a3f35"/>
 </g>
 </defs>

@@ -9,6 +9,7 @@ data Options {
   patches: PatchCount = 9,  // how many patches: 9, 10, 12, 14, 15 or 16
   motifs: MotifCount?,  // how many motifs; fewer is harder, and the default grows with the quilt
   seed: u64?,  // the puzzle's number, to make the same one again; random by default
+  no_answer: Bool,  // leave off the slip that shows the finished quilt
   out: cli.File?,  // save the page here, and don't print it
 }
 
@@ -38,7 +39,7 @@ fn main() -> u8 {
   options = cli.read<Options>("quilt") catch e { return cli.report(e) }
   recipe = choose_recipe(options)
   outcome = puzzles.make(recipe)
-  svg = page.svg(recipe, outcome.puzzle)
+  svg = page.svg(recipe, outcome.puzzle, has_answer: not options.no_answer)
   io.save_or_print(options.out?.path(), add => add(svg)) catch e {
     return io.report(1, "quilt: {e}")
   }

@@ -33,6 +33,14 @@ test "a random puzzle can be made again from its number" with scenarios {
   })
 }
 
+test "--no-answer leaves off the slip, and nothing else" with scenarios {
+  with_tool(() => {
+    (sheet, slip) = run_command("-s 7").stdout.cut_text(`<g id="answer">`)
+    expect sheet.count(`class="patch"`) == 9 and slip?.count(`class="patch"`) == 9
+    expect run_command("-s 7 --no-answer").stdout == "{sheet}</svg>\n"
+  })
+}
+
 test "refuses a count that makes no quilt" with scenarios {
   count = each(-1, 0, 8, 11, 13, 17)
   with_tool(() => {

@@ -11,16 +11,21 @@ const page_width = 190
 const page_height = 254
 
 const patches_area = Area { left: 3.0, top: 27.0, width: 184.0, height: 168.0 }
+const answer_area = Area { left: 83.0, top: 205.0, width: 104.0, height: 47.0 }
 
 // Room for scissors between the patches, in a patch's own units.
 const cutting_gap = 6
 
-pub fn svg(recipe: Recipe, puzzle: Puzzle) -> Text {
+// The width of the finished quilt's border, in the same units.
+const binding = 12
+
+pub fn svg(recipe: Recipe, puzzle: Puzzle, has_answer: Bool) -> Text {
+  slip: Html = if has_answer { answer_slip(recipe, puzzle) } else { "" }
   page: Html = """
     <svg xmlns="http://www.w3.org/2000/svg" width="{page_width}mm" height="{page_height}mm" viewBox="0 0 {page_width} {page_height}" font-family="Georgia, 'DejaVu Serif', serif" font-size="3.4" fill="#3d3229">
     <title>Quilt Squares That Match, no. {recipe.seed}</title>
     {drawing.fabrics}<rect width="{page_width}" height="{page_height}" fill="#fff"/>
-    {cutting_sheet(recipe, puzzle)}</svg>
+    {cutting_sheet(recipe, puzzle)}{slip}</svg>
 
     """
 
@@ -33,7 +38,7 @@ fn cutting_sheet(recipe: Recipe, puzzle: Puzzle) -> Html {
   width = columns * (patch_units + cutting_gap) - cutting_gap
   height = patches.size.ceil_div(columns) * (patch_units + cutting_gap) - cutting_gap
   """
-    <g id="cutting-sheet" text-anchor="middle">
+    <g id="cutting-sheet" text-anchor="middle" stroke-width="0.5">
     <text x="95" y="9" font-size="7.5" fill="#841a2a">Quilt Squares That Match</text>
     <text x="95" y="16.5">Cut out the {patches.size} patches. Move and turn them to make a {puzzle.shape.columns} by {puzzle.shape.rows} quilt, so that wherever</text>
     <text x="95" y="21.5">two patches meet, a top and a bottom make a whole picture. There is just one such quilt.</text>
@@ -43,8 +48,39 @@ fn cutting_sheet(recipe: Recipe, puzzle: Puzzle) -> Html {
     """
 }
 
+fn answer_slip(recipe: Recipe, puzzle: Puzzle) -> Html {
+  """
+    <g id="answer">
+    <path d="M0 202.5H{page_width}" stroke="#3d3229" stroke-width="0.3" stroke-dasharray="2.5 1.5"/>
+    <text x="5" y="216" font-size="5.5" fill="#841a2a">The finished quilt</text>
+    <text x="5" y="224">Before you hand the puzzle around, cut</text>
+    <text x="5" y="229">this slip off along the dashed line.</text>
+    <text x="5" y="234">The whole quilt may face any way.</text>
+    <text x="5" y="242" font-size="2.6">Puzzle no. {recipe.seed}</text>
+    <text x="5" y="246" font-size="2.6">{puzzle.shape.cells()} patches, {recipe.motifs} motifs</text>
+    {finished_quilt(puzzle)}</g>
+
+    """
+}
+
+// The slip is wide, so the quilt is drawn lying on its side.
+fn finished_quilt(puzzle: Puzzle) -> Html {
+  faces = puzzle.sheet.answer.map(placement => placement.face(puzzle.sheet.patches))
+  width = puzzle.shape.rows * patch_units + 2 * binding
+  height = puzzle.shape.columns * patch_units + 2 * binding
+  picture: Html = """
+    <rect width="{width}" height="{height}" rx="{binding}" fill="#841a2a"/>
+    <rect x="{binding / 2}" y="{binding / 2}" width="{width - binding}" height="{height - binding}" rx="{binding / 2}" fill="none" stroke="#fffaf0" stroke-width="1.5" stroke-dasharray="6 4"/>
+    <g transform="translate({width - binding} {binding}) rotate(90)" stroke-width="1.8">
+    {drawing.grid(faces, puzzle.shape.columns, 0)}</g>
+
+    """
+
+  centered(answer_area, width, height, picture)
+}
+
 // Makes a picture of this width and height as large as the area allows.
-fn centered(area: Area, width: Int, height: Int, picture: List<Html>) -> Html {
+fn centered(area: Area, width: Int, height: Int, picture: Html) -> Html {
   scale = min(area.width / F64(width), area.height / F64(height))
   left = area.left + (area.width - scale * F64(width)) / 2.0
   top = area.top + (area.height - scale * F64(height)) / 2.0
