@@ -1,0 +1,141 @@
+#!/usr/bin/env python3
+"""Plays the built program's pages as a visitor would, with nothing but what's drawn on them.
+
+It works out where each half lands from the SVG's transforms, and has a search of its own.
+Points are complex numbers, with y down the page, so multiplying by 1j turns one clockwise.
+"""
+import cmath
+import math
+import os
+import re
+import subprocess
+import xml.etree.ElementTree as xml
+from collections import Counter, namedtuple
+
+SIDES = [-1j, 1, 1j, -1]  # north, east, south, west
+SHAPES = {9: (3, 3), 10: (2, 5), 12: (3, 4), 14: (2, 7), 15: (3, 5), 16: (4, 4)}
+Patch = namedtuple("Patch", "middle width edges")
+
+
+def transformed(element, origin, unit):
+    for name, arguments in re.findall(r"(\w+)\((.*?)\)", element.get("transform", "")):
+        numbers = [float(word) for word in arguments.split()]
+        if name == "translate":
+            origin += unit * complex(*numbers)
+        elif name == "rotate":
+            unit *= cmath.rect(1, math.radians(*numbers))
+        else:
+            assert name == "scale" and len(numbers) == 1 and numbers[0] > 0
+            unit *= numbers[0]
+    return origin, unit
+
+
+def read_patches(element, origin=0j, unit=1 + 0j):
+    origin, unit = transformed(element, origin, unit)
+    if element.get("class") != "patch":
+        return [patch for child in element for patch in read_patches(child, origin, unit)]
+
+    *halves, trim = element
+    assert trim.attrib == {"href": "#trim"} and len(halves) == 4
+    edges = {}
+    for half in halves:
+        at, facing = transformed(half, origin, unit)
+        outward = (at - origin) / (50 * abs(unit))
+        [side] = [side for side in SIDES if abs(side - outward) < 1e-6]
+        end = {"url(#top)": "top", "url(#bottom)": "bottom"}[half.get("clip-path")]
+        visible = facing / abs(facing) * (-1j if end == "top" else 1j)
+        assert abs(visible + side) < 1e-6, "a half hangs outside its patch"
+        edges[side] = (half.get("href"), end)
+    return [Patch(origin, 100 * abs(unit), tuple(edges[side] for side in SIDES))]
+
+
+def as_grid(patches):
+    """Returns each patch's edges by (row, column), going by where it's drawn."""
+    xs = sorted({round(patch.middle.real, 2) for patch in patches})
+    ys = sorted({round(patch.middle.imag, 2) for patch in patches})
+    for line in xs, ys:
+        assert all(b - a > patches[0].width - 0.02 for a, b in zip(line, line[1:])), "patches overlap"
+    grid = {(ys.index(round(p.middle.imag, 2)), xs.index(round(p.middle.real, 2))): p.edges for p in patches}
+    assert len(grid) == len(patches)
+    return grid
+
+
+def turnings(edges):
+    return [edges[turn:] + edges[:turn] for turn in range(4)]
+
+
+def identity(edges):
+    return min(turnings(edges))
+
+
+def partner(half):
+    return half[0], "top" if half[1] == "bottom" else "bottom"
+
+
+def seams(grid):
+    """Yields each two patches that touch, and whether they complete a motif."""
+    for (row, column), edges in grid.items():
+        for cell, side in ((row, column + 1), 1), ((row + 1, column), 2):
+            if cell in grid:
+                pair = frozenset([identity(edges), identity(grid[cell])])
+                yield pair, partner(edges[side]) == grid[cell][(side + 2) % 4]
+
+
+def count_layouts(patches, columns):
+    fits = {}
+    for number, edges in enumerate(patches):
+        for face in turnings(edges):
+            for above in None, partner(face[0]):
+                for beside in None, partner(face[3]):
+                    fits.setdefault((above, beside), []).append((1 << number, face))
+
+    def count(laid, used):
+        if len(laid) == len(patches):
+            return 1
+        above = laid[-columns][2] if len(laid) >= columns else None
+        beside = laid[-1][1] if len(laid) % columns else None
+        return sum(count(laid + [face], used | bit) for bit, face in fits.get((above, beside), []) if not used & bit)
+
+    return count([], 0)
+
+
+def play(count, motifs, seed):
+    command = [os.environ["PROGRAM"], "-p", str(count), "-m", str(motifs), "-s", str(seed)]
+    page = xml.fromstring(subprocess.run(command, check=True, stdout=subprocess.PIPE).stdout)
+    parts = {element.get("id"): element for element in page.iter()}
+    cut_out, pictured = read_patches(parts["cutting-sheet"]), read_patches(parts["answer"])
+    sheet, quilt = as_grid(cut_out), as_grid(pictured)
+    columns, rows = SHAPES[count]
+    assert f"{count} patches. Move and turn them to make a {columns} by {rows} quilt" in "".join(page.itertext())
+
+    # Everything is on the page, and the dashed line parts the patches from the answer.
+    line = float(re.fullmatch(r"M0 ([\d.]+)H190", parts["answer"][0].get("d"))[1])
+    for patches, top, bottom in (cut_out, 0, line), (pictured, line, 254):
+        for middle, width, edges in patches:
+            assert width / 2 < middle.real < 190 - width / 2
+            assert top + width / 2 < middle.imag < bottom - width / 2
+            assert all(name[1:] in parts for name, _ in edges)
+
+    # No two patches are the same, and they make one quilt.
+    facing = {identity(edges): edges for edges in sheet.values()}
+    assert len(sheet) == len(facing) == count
+    assert len({name for edges in sheet.values() for name, _ in edges}) == motifs
+    assert count_layouts(list(sheet.values()), columns) == (4 if columns == rows else 2)
+
+    # The picture is a finished quilt of those patches.
+    assert set(quilt) == {(row, column) for row in range(columns) for column in range(rows)}
+    assert sorted(map(identity, quilt.values())) == sorted(facing)
+    assert all(is_whole for _, is_whole in seams(quilt))
+
+    # The sheet doesn't show it.
+    assert not any(is_whole for _, is_whole in seams(sheet))
+    assert not {pair for pair, _ in seams(sheet)} & {pair for pair, _ in seams(quilt)}
+    turns = Counter(turnings(facing[identity(edges)]).index(edges) for edges in quilt.values())
+    assert max(turns.values()) <= math.ceil(count / 4)
+
+
+for count in SHAPES:
+    for motifs in 4, 5, 6:
+        is_slow = count > 12 and motifs == 4
+        for seed in [3] if is_slow else [0, 1, 2, 3, 2**64 - 1]:
+            play(count, motifs, seed)
