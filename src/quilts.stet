@@ -25,6 +25,33 @@ pub fn Placement.turned(self, turns: Turns) -> Placement {
   Placement { patch: @patch, turns: (@turns + turns) % 4 }
 }
 
+// Whether the layout uses every patch once, and every inner edge completes a motif.
+pub spec fn is_finished(columns: Length, patches: [Patch], layout: [Placement]) -> Bool {
+  layout.size == patches.size and is_well_laid(columns, patches, layout)
+}
+
+// The same, for the cells that have been filled so far.
+pub spec fn is_well_laid(columns: Length, patches: [Patch], laid: [Placement]) -> Bool {
+  (every placement in laid { placement.patch < patches.size })
+    and (every cell in 0..laid.size, earlier in 0..cell { laid[earlier].patch != laid[cell].patch })
+    and (every cell in 1..laid.size {
+      if cell % columns > 0 {
+        are_whole(shown(patches, laid[cell - 1]).east, shown(patches, laid[cell]).west)
+      }
+    })
+    and (every cell in columns..laid.size {
+      are_whole(shown(patches, laid[cell - columns]).south, shown(patches, laid[cell]).north)
+    })
+}
+
+pub spec fn shown(patches: [Patch], placement: Placement) -> Patch {
+  require placement.patch < patches.size
+
+  patches[placement.patch].turned(placement.turns)
+}
+
+pub spec fn are_whole(a: Half, b: Half) -> Bool { a.motif == b.motif and a.end != b.end }
+
 // Returns the layout that leaves every patch where it is.
 pub fn as_given(count: Size) -> Layout {
   List.filled_by(count, patch => Placement { patch, turns: 0 })

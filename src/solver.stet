@@ -1,6 +1,6 @@
 // Finds every way to lay patches out so that each inner edge completes a motif.
 import ./patches { Half, Patch }
-import ./quilts { Layout, Placement, Shape }
+import ./quilts { Layout, Length, Placement, Shape, is_finished, is_well_laid, shown }
 
 // The halves that a cell's neighbors call for. A side with no neighbor takes anything.
 data Gap { west: Half?, north: Half? }
@@ -12,28 +12,69 @@ type Fits = Map<Gap, List<Placement>>
 pub fn solve(shape: Shape, patches: [Patch]) -> List<Layout> {
   require patches.size == shape.cells()
 
+  claim every layout: Layout {
+    result.has(layout) == is_finished(shape.columns, patches, layout)
+  }
+
   var laid = List<Placement>(), found = List<Layout>()
   lay_the_rest(shape.columns, patches, list_fits(patches), edit laid, edit found)
   found
 }
 
+spec fn fills(patches: [Patch], gap: Gap, placement: Placement) -> Bool {
+  placement.patch < patches.size
+    and (gap.west is none or gap.west == shown(patches, placement).west)
+    and (gap.north is none or gap.north == shown(patches, placement).north)
+}
+
+spec fn is_listed(fits: Fits, gap: Gap, placement: Placement) -> Bool {
+  fits.get(gap) is some(placements) and placements.has(placement)
+}
+
+spec fn lists_all_fits(patches: [Patch], fits: Fits) -> Bool {
+  every gap: Gap, placement: Placement {
+    is_listed(fits, gap, placement) == fills(patches, gap, placement)
+  }
+}
+
 fn list_fits(patches: [Patch]) -> Fits {
+  claim lists_all_fits(patches, result)
+
   var fits = Fits()
   for patch in 0..patches.size {
+    invariant every gap: Gap, other: Placement {
+      is_listed(fits, gap, other) == (fills(patches, gap, other) and other.patch < patch)
+    }
+
     for turns in 0..4 {
+      invariant every gap: Gap, other: Placement {
+        is_listed(fits, gap, other)
+          == (fills(patches, gap, other)
+            and (other.patch < patch or (other.patch == patch and other.turns < turns)))
+      }
+
       placement = Placement { patch, turns }
       face = placement.face(patches)
-      fits.get_or_insert(Gap { west: none, north: none }, []).push(placement)
-      fits.get_or_insert(Gap { west: face.west, north: none }, []).push(placement)
-      fits.get_or_insert(Gap { west: none, north: face.north }, []).push(placement)
-      fits.get_or_insert(Gap { west: face.west, north: face.north }, []).push(placement)
+      add_fit(edit fits, Gap { west: none, north: none }, placement)
+      add_fit(edit fits, Gap { west: face.west, north: none }, placement)
+      add_fit(edit fits, Gap { west: none, north: face.north }, placement)
+      add_fit(edit fits, Gap { west: face.west, north: face.north }, placement)
     }
   }
 
   fits
 }
 
-fn next_gap(columns: quilts.Length, patches: [Patch], laid: [Placement]) -> Gap {
+fn add_fit(edit fits: Fits, gap: Gap, placement: Placement) {
+  claim every any_gap: Gap, other: Placement {
+    is_listed(fits, any_gap, other)
+      == (is_listed(old fits, any_gap, other) or (any_gap == gap and other == placement))
+  }
+
+  fits.get_or_insert(gap, []).push(placement)
+}
+
+fn next_gap(columns: Length, patches: [Patch], laid: [Placement]) -> Gap {
   cell = laid.size
   var gap = Gap { west: none, north: none }
   if cell % columns > 0 { gap.west = laid[cell - 1].face(patches).east.partner() }
@@ -46,19 +87,37 @@ fn next_gap(columns: quilts.Length, patches: [Patch], laid: [Placement]) -> Gap 
 
 // Adds every finished layout that begins with `laid` to `found`.
 fn lay_the_rest(
-  columns: quilts.Length,
+  columns: Length,
   patches: [Patch],
   fits: Fits,
   edit laid: Layout,
   edit found: List<Layout>,
 ) {
+  proved require lists_all_fits(patches, fits) and is_well_laid(columns, patches, laid)
+  claim laid == old laid
+  claim every layout: Layout {
+    found.has(layout)
+      == ((old found).has(layout)
+        or (is_finished(columns, patches, layout) and laid.is_prefix_of(layout)))
+  }
+
   if laid.size == patches.size {
     found.push(laid)
     return
   }
 
   candidates = fits.get(next_gap(columns, patches, laid)) else return
-  for candidate in candidates {
+  for at, candidate in candidates {
+    invariant laid == old laid
+    invariant every layout: Layout {
+      found.has(layout)
+        == ((old found).has(layout)
+          or (is_finished(columns, patches, layout)
+            and laid.is_prefix_of(layout)
+            and layout.size > laid.size
+            and candidates[..at].has(layout[laid.size])))
+    }
+
     if laid.any(placement => placement.patch == candidate.patch) { continue }
     laid.push(candidate)
     lay_the_rest(columns, patches, fits, edit laid, edit found)

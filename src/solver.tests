@@ -41,12 +41,12 @@ fn completes_every_motif(columns: Int, patches: [Patch], candidate: [Placement])
     for b, second in candidate {
       (down, across) = (b / columns - a / columns, b % columns - a % columns)
       if (down, across) == (0, 1)
-          and not are_whole(shown(patches, first, 1), shown(patches, second, 3)) {
+          and not are_whole(half_on(patches, first, 1), half_on(patches, second, 3)) {
         return false
       }
 
       if (down, across) == (1, 0)
-          and not are_whole(shown(patches, first, 2), shown(patches, second, 0)) {
+          and not are_whole(half_on(patches, first, 2), half_on(patches, second, 0)) {
         return false
       }
     }
@@ -55,7 +55,7 @@ fn completes_every_motif(columns: Int, patches: [Patch], candidate: [Placement])
   true
 }
 
-fn shown(patches: [Patch], placement: Placement, side: Int) -> Half {
+fn half_on(patches: [Patch], placement: Placement, side: Int) -> Half {
   patch = patches[placement.patch]
   [patch.north, patch.east, patch.south, patch.west][(side + 4 - placement.turns) % 4]
 }
