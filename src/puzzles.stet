@@ -4,7 +4,7 @@ import random
 import ./cutting { Sheet }
 import ./designer
 import ./patches { Motif, are_all_different }
-import ./quilts { Shape }
+import ./quilts { Layout, Shape, is_a_turning, is_finished }
 import ./solver
 
 // Fewer motifs make more false starts, so the larger quilts usually get more of them.
@@ -27,6 +27,25 @@ pub type MotifCount = Int where 4 <= it <= 6
 pub data Recipe { size: QuiltSize, motifs: MotifCount, seed: u64 }
 
 pub type Puzzle { pub readonly shape: Shape, pub readonly sheet: Sheet }
+  // The printed patches make a quilt, and the answer is that quilt.
+  claim @sheet.patches.size == @shape.cells()
+  claim is_finished(@shape.columns, @sheet.patches, @sheet.answer)
+
+  // They make no other.
+  claim every layout: Layout {
+    if is_finished(@shape.columns, @sheet.patches, layout) {
+      is_a_turning(@shape, @sheet.answer, layout)
+    }
+  }
+
+  // No two of them are the same, however they're turned.
+  claim every a, first in @sheet.patches {
+    every b, second in @sheet.patches {
+      every turns in 0..4 { a == b or first.turned(turns) != second }
+    }
+  }
+
+  claim cutting.hides_answer(@shape, @sheet)
 
 // Returns none unless the sheet keeps every rule.
 fn Puzzle.of(shape: Shape, take sheet: Sheet) -> Puzzle? {

@@ -87,33 +87,84 @@ pub fn seams(count: Size, columns: Length) -> List<Seam> {
   found
 }
 
+// Whether picking up the whole of one layout and turning it that far gives the other.
+pub spec fn is_turned_by(shape: Shape, from: [Placement], to: [Placement], turns: Turns) -> Bool {
+  from.size == shape.cells()
+    and to.size == shape.cells()
+    and (turns % 2 == 0 or shape.columns == shape.rows)
+    and every row in 0..shape.rows, column in 0..shape.columns {
+      to.get(cell_after(shape, row, column, turns)) is some(moved)
+        and from.get(row * shape.columns + column) is some(placement)
+        and moved.patch == placement.patch
+        and moved.turns == (placement.turns + turns) % 4
+    }
+}
+
+pub spec fn cell_after(shape: Shape, row: Int, column: Int, turns: Turns) -> Int {
+  from_bottom = shape.rows - 1 - row
+  from_right = shape.columns - 1 - column
+  match turns {
+    0 => row * shape.columns + column
+    1 => column * shape.columns + from_bottom
+    2 => from_bottom * shape.columns + from_right
+    else => from_right * shape.columns + row
+  }
+}
+
+pub spec fn is_a_turning(shape: Shape, from: [Placement], to: [Placement]) -> Bool {
+  is_turned_by(shape, from, to, 0)
+    or is_turned_by(shape, from, to, 1)
+    or is_turned_by(shape, from, to, 2)
+    or is_turned_by(shape, from, to, 3)
+}
+
 // Whether turning the whole of one layout gives the other. Only a square keeps its shape after a
 // quarter turn.
 pub fn is_same_quilt(shape: Shape, first: [Placement], second: [Placement]) -> Bool {
   require first.size == shape.cells() and second.size == shape.cells()
 
-  first == second
-    or is_half_turn(first, second)
-    or (shape.columns == shape.rows
-      and (is_quarter_turn(shape.rows, first, second)
-        or is_quarter_turn(shape.rows, second, first)))
+  claim result == is_a_turning(shape, first, second)
+
+  is_square = shape.columns == shape.rows
+  matches_after(shape, first, second, 0)
+    or matches_after(shape, first, second, 2)
+    or (is_square
+      and (matches_after(shape, first, second, 1) or matches_after(shape, first, second, 3)))
 }
 
-fn is_half_turn(from: [Placement], to: [Placement]) -> Bool {
-  for cell, placement in from {
-    if to[to.size - 1 - cell] != placement.turned(2) { return false }
+fn matches_after(shape: Shape, from: [Placement], to: [Placement], turns: Turns) -> Bool {
+  require from.size == shape.cells() and to.size == shape.cells()
+  require turns % 2 == 0 or shape.columns == shape.rows
+
+  claim result == is_turned_by(shape, from, to, turns)
+
+  for row in 0..shape.rows {
+    for column in 0..shape.columns {
+      if to[turned_cell(shape, row, column, turns)]
+          != from[row * shape.columns + column].turned(turns) {
+        return false
+      }
+    }
   }
 
   true
 }
 
-// A clockwise turn makes the top row into the right-hand column.
-fn is_quarter_turn(length: Length, from: [Placement], to: [Placement]) -> Bool {
-  for cell, placement in from {
-    row = cell / length
-    column = cell % length
-    if to[column * length + length - 1 - row] != placement.turned(1) { return false }
+fn turned_cell(shape: Shape, row: Size, column: Size, turns: Turns) -> Int {
+  require row < shape.rows and column < shape.columns
+  require turns % 2 == 0 or shape.columns == shape.rows
+
+  claim result == cell_after(shape, row, column, turns)
+
+  // A clockwise quarter turn makes the top row into the right-hand column.
+  (new_row, new_column) = if turns % 2 == 1 {
+    (column, shape.rows - 1 - row)
+  } else {
+    (row, column)
   }
 
-  true
+  cell = new_row * shape.columns + new_column
+
+  // A half turn reverses the reading order.
+  if turns >= 2 { shape.cells() - 1 - cell } else { cell }
 }
