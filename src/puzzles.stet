@@ -47,6 +47,14 @@ pub type Puzzle { pub readonly shape: Shape, pub readonly sheet: Sheet }
 
   claim cutting.hides_answer(@shape, @sheet)
 
+// A visitor who leaves the patches in their printed order, and as they face, hasn't solved it.
+pub proof fn is_never_printed_solved(puzzle: Puzzle, printed: Layout) {
+  require puzzle.shape.columns >= 2
+  require every cell, placement in printed { placement.patch == cell and placement.turns == 0 }
+
+  claim not is_finished(puzzle.shape.columns, puzzle.sheet.patches, printed)
+}
+
 // Returns none unless the sheet keeps every rule.
 fn Puzzle.of(shape: Shape, take sheet: Sheet) -> Puzzle? {
   require sheet.patches.size == shape.cells()

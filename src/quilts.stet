@@ -118,6 +118,21 @@ pub spec fn is_a_turning(shape: Shape, from: [Placement], to: [Placement]) -> Bo
     or is_turned_by(shape, from, to, 3)
 }
 
+// A different quilt must never pass for a turned one: patches that touch still do after a turn.
+pub proof fn turning_keeps_neighbors(shape: Shape, row: Size, column: Size, turns: Turns) {
+  require row < shape.rows and column < shape.columns
+  require turns % 2 == 0 or shape.columns == shape.rows
+
+  spec cell = cell_after(shape, row, column, turns)
+  claim 0 <= cell < shape.cells()
+  claim column == 0 or touch(shape.columns, cell, cell_after(shape, row, column - 1, turns))
+  claim row == 0 or touch(shape.columns, cell, cell_after(shape, row - 1, column, turns))
+}
+
+spec fn touch(columns: Length, a: Int, b: Int) -> Bool {
+  (a - b).abs() == columns or ((a - b).abs() == 1 and max(a, b) % columns > 0)
+}
+
 // Whether turning the whole of one layout gives the other. Only a square keeps its shape after a
 // quarter turn.
 pub fn is_same_quilt(shape: Shape, first: [Placement], second: [Placement]) -> Bool {
