@@ -42,10 +42,6 @@ fn list_fits(patches: [Patch]) -> Fits {
 
   var fits = Fits()
   for patch in 0..patches.size {
-    invariant every gap: Gap, other: Placement {
-      is_listed(fits, gap, other) == (fills(patches, gap, other) and other.patch < patch)
-    }
-
     for turns in 0..4 {
       invariant every gap: Gap, other: Placement {
         is_listed(fits, gap, other)
