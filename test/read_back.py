@@ -5,6 +5,8 @@ It works out where each half lands from the SVG's transforms, and has a search o
 Points are complex numbers, with y down the page, so multiplying by 1j turns one clockwise.
 """
 import cmath
+import hashlib
+import json
 import math
 import os
 import re
@@ -14,7 +16,19 @@ from collections import Counter, namedtuple
 
 SIDES = [-1j, 1, 1j, -1]  # north, east, south, west
 SHAPES = {9: (3, 3), 10: (2, 5), 12: (3, 4), 14: (2, 7), 15: (3, 5), 16: (4, 4)}
+USUAL_MOTIFS = {9: 4, 10: 4, 12: 5, 14: 5, 15: 6, 16: 6}
 Patch = namedtuple("Patch", "middle width edges")
+
+# For each count of patches, a digest of the puzzles that are played with 4, 5 and 6 motifs. People
+# hold pages with these numbers, so if one changes, mend the code and not this table.
+PRINTED = {
+    9: ["43e5c48ef307", "eff4df0697c4", "bd095447300a"],
+    10: ["b4faf96c5cb4", "e39f7379391d", "7a0a5ca72232"],
+    12: ["9e3b7cf2cefd", "f60bdb513e0a", "709a8af3794e"],
+    14: ["e1aa0f408721", "5c25af410b4c", "e1277d753d66"],
+    15: ["7daf26768559", "2821a68fa136", "8ab5d4b40497"],
+    16: ["0d095327ac7a", "a75d2c826169", "6c145c941931"],
+}
 
 
 def transformed(element, origin, unit):
@@ -99,9 +113,13 @@ def count_layouts(patches, columns):
     return count([], 0)
 
 
+def run(options):
+    return subprocess.run([os.environ["PROGRAM"], *options.split()], check=True, stdout=subprocess.PIPE).stdout
+
+
 def play(count, motifs, seed):
-    command = [os.environ["PROGRAM"], "-p", str(count), "-m", str(motifs), "-s", str(seed)]
-    page = xml.fromstring(subprocess.run(command, check=True, stdout=subprocess.PIPE).stdout)
+    """Checks one page, and returns what a reprint has to repeat: its patches, their size and the answer."""
+    page = xml.fromstring(run(f"-p {count} -m {motifs} -s {seed}"))
     parts = {element.get("id"): element for element in page.iter()}
     cut_out, pictured = read_patches(parts["cutting-sheet"]), read_patches(parts["answer"])
     sheet, quilt = as_grid(cut_out), as_grid(pictured)
@@ -133,9 +151,14 @@ def play(count, motifs, seed):
     turns = Counter(turnings(facing[identity(edges)]).index(edges) for edges in quilt.values())
     assert max(turns.values()) <= math.ceil(count / 4)
 
+    return sorted(sheet.items()), f"{cut_out[0].width:.1f} mm", sorted(quilt.items())
+
 
 for count in SHAPES:
-    for motifs in 4, 5, 6:
+    for motifs, printed in zip([4, 5, 6], PRINTED[count], strict=True):
         is_slow = count > 12 and motifs == 4
-        for seed in [3] if is_slow else [0, 1, 2, 3, 2**64 - 1]:
-            play(count, motifs, seed)
+        puzzles = [play(count, motifs, seed) for seed in ([3] if is_slow else [0, 1, 2, 3, 2**64 - 1])]
+        digest = hashlib.sha256(json.dumps(puzzles).encode()).hexdigest()[:12]
+        assert digest == printed, f"the puzzles of {count} patches and {motifs} motifs have changed"
+
+    assert run(f"-p {count} -s 0") == run(f"-p {count} -m {USUAL_MOTIFS[count]} -s 0")
