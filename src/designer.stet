@@ -71,9 +71,9 @@ fn remove_rivals(shape: Shape, motifs: [Motif], take start: List<Patch>, edit rn
   var patches = start, rivals = find_rivals(shape, patches), alterations = 0
   first_count = 1 + rivals.size / shape.turnings()
   for _ in 0..tries_per_quilt {
-    rival = rng.choice(rivals) else return Design { patches, first_count, alterations }
+    rival = pick(rivals, edit rng) else return Design { patches, first_count, alterations }
     edge =
-      rng.choice(falsely_joined_edges(seams, rival)) else panic("a rival has a seam of its own")
+      pick(falsely_joined_edges(seams, rival), edit rng) else panic("a rival has a seam of its own")
     half = random_half(motifs, edit rng)
     if half == edge.half(patches) { continue }
 
@@ -92,6 +92,12 @@ fn remove_rivals(shape: Shape, motifs: [Motif], take start: List<Patch>, edit rn
   }
 
   none
+}
+
+// Rng.choice isn't promised to stay the same in later releases of Stet. Rng.below is, so a puzzle's
+// number will outlast an upgrade.
+fn pick<T: Copy>(items: [T], edit rng: Rng) -> T? {
+  if items.is_empty() { none } else { items[rng.below(items.size)] }
 }
 
 // A rival is a finished layout that isn't the intended quilt, however it's turned.

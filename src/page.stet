@@ -19,7 +19,7 @@ const cutting_gap = 6
 // The width of the finished quilt's border, in the same units.
 const binding = 12
 
-pub fn svg(recipe: Recipe, puzzle: Puzzle, has_answer: Bool) -> Text {
+pub fn svg(recipe: Recipe, puzzle: Puzzle, has_answer: Bool) -> Text uses nothing {
   slip: Html = if has_answer { answer_slip(recipe, puzzle) } else { "" }
   page: Html = """
     <svg xmlns="http://www.w3.org/2000/svg" width="{page_width}mm" height="{page_height}mm" viewBox="0 0 {page_width} {page_height}" font-family="Georgia, 'DejaVu Serif', serif" font-size="3.4" fill="#3d3229">

@@ -72,7 +72,8 @@ pub data Outcome {
   alterations: Int,
 }
 
-pub fn make(recipe: Recipe) -> Outcome {
+// This uses no clock, file or outside randomness, so the recipe alone decides the puzzle.
+pub fn make(recipe: Recipe) -> Outcome uses nothing {
   shape = recipe.size.shape
   var rng = random.new(recipe.seed)
   motifs = rng.sample(Motif.all, recipe.motifs)
