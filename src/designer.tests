@@ -13,6 +13,15 @@ test "a design makes one quilt, which shows every motif" (seed: u64) {
     == Set.of(four_motifs)
 }
 
+test "an alteration never takes the last of a motif off the seams" {
+  // Each motif has just one seam, so most alterations there would.
+  square = Shape { columns: 2, rows: 2 }
+  var rng = random.new(each(0..20))
+  patches = design(square, four_motifs, edit rng).patches
+  expect Set.of(quilts.seams(4, 2).map(seam => seam.first.half(patches).motif))
+    == Set.of(four_motifs)
+}
+
 test "twin patches count as a second quilt, and are altered until they differ" {
   square = Shape { columns: 2, rows: 2 }
   twins = patch_list("EABE EEba baEE BEEA")

@@ -67,3 +67,17 @@ pub fn are_all_different(patches: [Patch]) -> Bool {
 
   true
 }
+
+// Whether any edge has a half of this motif.
+pub fn has_motif(patches: [Patch], motif: Motif) -> Bool {
+  claim result == any patch in patches {
+    any side: Side { patch.edge(side).motif == motif }
+  }
+
+  patches.any(patch => {
+    patch.north.motif == motif
+      or patch.east.motif == motif
+      or patch.south.motif == motif
+      or patch.west.motif == motif
+  })
+}

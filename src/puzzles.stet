@@ -3,8 +3,8 @@
 import random
 import ./cutting { Sheet }
 import ./designer
-import ./patches { Motif, are_all_different }
-import ./quilts { Layout, Shape, is_a_turning, is_finished }
+import ./patches { Motif, Side, are_all_different, has_motif }
+import ./quilts { Layout, Shape, is_a_turning, is_ever_whole, is_finished }
 import ./solver
 
 // Fewer motifs make more false starts, so the larger quilts usually get more of them.
@@ -45,6 +45,13 @@ pub type Puzzle { pub readonly shape: Shape, pub readonly sheet: Sheet }
     }
   }
 
+  // Every motif that's on a patch is whole somewhere in the quilt.
+  claim every patch in @sheet.patches {
+    every side: Side {
+      is_ever_whole(@shape.columns, @sheet.patches, @sheet.answer, patch.edge(side).motif)
+    }
+  }
+
   claim cutting.hides_answer(@shape, @sheet)
 
 // A visitor who leaves the patches in their printed order, and as they face, hasn't solved it.
@@ -56,13 +63,21 @@ pub proof fn is_never_printed_solved(puzzle: Puzzle, printed: Layout) {
 }
 
 // Returns none unless the sheet keeps every rule.
-fn Puzzle.of(shape: Shape, take sheet: Sheet) -> Puzzle? {
+fn Puzzle.of(shape: Shape, motif_count: Int, take sheet: Sheet) -> Puzzle? {
   require sheet.patches.size == shape.cells()
 
   layouts = solver.solve(shape, sheet.patches)
   if not layouts.has(sheet.answer) { return none }
   if not layouts.all(layout => quilts.is_same_quilt(shape, sheet.answer, layout)) { return none }
   if not are_all_different(sheet.patches) or not cutting.hides_answer(shape, sheet) { return none }
+  for motif in Motif.all {
+    if has_motif(sheet.patches, motif)
+        and not quilts.is_on_a_seam(shape.columns, sheet.patches, sheet.answer, motif) {
+      return none
+    }
+  }
+
+  if Motif.all.count(motif => has_motif(sheet.patches, motif)) != motif_count { return none }
   Puzzle { shape, sheet }
 }
 
@@ -74,11 +89,16 @@ pub data Outcome {
 
 // This uses no clock, file or outside randomness, so the recipe alone decides the puzzle.
 pub fn make(recipe: Recipe) -> Outcome uses nothing {
+  // The puzzle has the shape and the number of motifs that were asked for.
+  claim result.puzzle.shape == recipe.size.shape
+  claim Motif.all.count(motif => has_motif(result.puzzle.sheet.patches, motif)) == recipe.motifs
+
   shape = recipe.size.shape
   var rng = random.new(recipe.seed)
   motifs = rng.sample(Motif.all, recipe.motifs)
   design = designer.design(shape, motifs, edit rng)
   sheet = cutting.scramble(shape, design.patches, edit rng)
-  puzzle = Puzzle.of(shape, sheet) else panic("the designed puzzle failed its final check")
+  puzzle =
+    Puzzle.of(shape, recipe.motifs, sheet) else panic("the designed puzzle failed its final check")
   Outcome { puzzle, first_count: design.first_count, alterations: design.alterations }
 }

@@ -48,16 +48,17 @@ test "so does one whose first quilt is thrown away" {
   )
 }
 
-fn check(quilt: Str) -> Puzzle? {
+fn check(quilt: Str, motif_count: Int = 6) -> Puzzle? {
   var rng = random.new(0)
   Puzzle.of(
     QuiltSize.nine.shape,
+    motif_count,
     cutting.scramble(QuiltSize.nine.shape, patch_list(quilt), edit rng),
   )
 }
 
-// No outer edge here has a partner, and the seams allow only one order.
-const single = "FAAF FBBa FFCb aCDF bDEc cFAd dEFF eBFe aFFb"
+// These make one quilt, in which the last seam completes the only boat.
+const single = "FAAF FBBa FFCb aCDF bDEc cFAd dEFF eFFe aFFf"
 
 test "the final check accepts patches that make one quilt" { expect check(single) is not none }
 
@@ -69,7 +70,19 @@ test "it refuses a corner that also fits after a turn" {
   expect check(single.replace("FAAF", "AAAF")) is none
 }
 
+test "it refuses a motif that's only on outer edges" {
+  no_whole_boat = single.replace("eFFe aFFf", "eBFe aFFb")
+  expect solver.solve(QuiltSize.nine.shape, patch_list(no_whole_boat)).size == 4
+  expect check(no_whole_boat) is none
+}
+
+test "it refuses more or fewer motifs than were asked for" {
+  five_motifs = single.replace("F", "E").replace("f", "e").replace("eEEe aEEe", "eBEe aEEb")
+  expect check(five_motifs, 5) is not none
+  expect check(five_motifs, each(4, 6)) is none
+}
+
 test "it refuses a sheet that isn't scrambled" {
   sheet = Sheet { patches: patch_list(single), answer: quilts.as_given(9) }
-  expect Puzzle.of(QuiltSize.nine.shape, sheet) is none
+  expect Puzzle.of(QuiltSize.nine.shape, 6, sheet) is none
 }

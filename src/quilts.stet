@@ -1,5 +1,5 @@
 // What it means to lay patches out as a quilt, and when two layouts are the same quilt.
-import ./patches { Half, Patch, Side, Turns }
+import ./patches { Half, Motif, Patch, Side, Turns }
 
 pub type Length = Int where 1 <= it <= 16
 
@@ -51,6 +51,46 @@ pub spec fn shown(patches: [Patch], placement: Placement) -> Patch {
 }
 
 pub spec fn are_whole(a: Half, b: Half) -> Bool { a.motif == b.motif and a.end != b.end }
+
+// Whether the motif's top meets its bottom at some seam of the layout.
+pub spec fn is_ever_whole(
+  columns: Length,
+  patches: [Patch],
+  layout: [Placement],
+  motif: Motif,
+) -> Bool {
+  require every placement in layout { placement.patch < patches.size }
+
+  any cell in 0..layout.size {
+    (cell % columns > 0
+        and make_up(
+          motif,
+          shown(patches, layout[cell - 1]).east,
+          shown(patches, layout[cell]).west,
+        ))
+      or (cell >= columns
+        and make_up(
+          motif,
+          shown(patches, layout[cell - columns]).south,
+          shown(patches, layout[cell]).north,
+        ))
+  }
+}
+
+pub spec fn make_up(motif: Motif, a: Half, b: Half) -> Bool { a.motif == motif and are_whole(a, b) }
+
+pub fn is_on_a_seam(columns: Length, patches: [Patch], layout: [Placement], motif: Motif) -> Bool {
+  proved require is_finished(columns, patches, layout)
+  claim result == is_ever_whole(columns, patches, layout, motif)
+
+  for cell, placement in layout {
+    face = placement.face(patches)
+    if cell % columns > 0 and face.west.motif == motif { return true }
+    if cell >= columns and face.north.motif == motif { return true }
+  }
+
+  false
+}
 
 // Returns the layout that leaves every patch where it is.
 pub fn as_given(count: Size) -> Layout {

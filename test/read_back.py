@@ -145,6 +145,11 @@ def play(count, motifs, seed):
     assert sorted(map(identity, quilt.values())) == sorted(facing)
     assert all(is_whole for _, is_whole in seams(quilt))
 
+    # Every motif is whole somewhere in it.
+    inner = [edges[0] for (row, _), edges in quilt.items() if row > 0]
+    inner += [edges[3] for (_, column), edges in quilt.items() if column > 0]
+    assert len({name for name, _ in inner}) == motifs
+
     # The sheet doesn't show it.
     assert not any(is_whole for _, is_whole in seams(sheet))
     assert not {pair for pair, _ in seams(sheet)} & {pair for pair, _ in seams(quilt)}
