@@ -1,7 +1,7 @@
 // Scrambles a quilt's patches for the cutting sheet.
 import random { Rng }
 import ./patches { Patch }
-import ./quilts { Layout, Length, Placement, Shape }
+import ./quilts { Layout, Length, Placement, Shape, are_whole, touch }
 
 pub data Sheet {
   patches: List<Patch>,  // in the order that they're printed, and facing as they're printed
@@ -44,7 +44,44 @@ fn deal(quilt: [Patch], edit rng: Rng) -> Sheet {
   Sheet { patches, answer }
 }
 
+// No patch is printed at the place that it has in the quilt.
+pub spec fn is_out_of_order(answer: [Placement]) -> Bool {
+  every cell, placement in answer { placement.patch != cell }
+}
+
+// Patches that touch in the quilt aren't printed side by side, or one above the other.
+pub spec fn keeps_neighbors_apart(shape: Shape, answer: [Placement]) -> Bool {
+  every a in 0..answer.size, b in 0..answer.size {
+    if touch(shape.columns, a, b) {
+      not touch(columns(answer.size), answer[a].patch, answer[b].patch)
+    }
+  }
+}
+
+// No two halves that face each other across a gap make a motif.
+pub spec fn has_no_match(width: Length, printed: [Patch]) -> Bool {
+  (every right in 1..printed.size {
+    if right % width > 0 { not are_whole(printed[right - 1].east, printed[right].west) }
+  })
+    and (every below in width..printed.size {
+      not are_whole(printed[below - width].south, printed[below].north)
+    })
+}
+
+// No one turn suits more than a quarter of the patches, rounded up.
+pub spec fn faces_every_way(answer: [Placement]) -> Bool {
+  every turns in 0..4 {
+    4 * answer.count(placement => placement.turns == turns) < answer.size + 4
+  }
+}
+
 pub fn hides_answer(shape: Shape, sheet: Sheet) -> Bool {
+  claim result
+    == (is_out_of_order(sheet.answer)
+      and keeps_neighbors_apart(shape, sheet.answer)
+      and has_no_match(columns(sheet.patches.size), sheet.patches)
+      and faces_every_way(sheet.answer))
+
   moves_every_patch(sheet.answer)
     and parts_all_neighbors(shape, sheet.answer)
     and shows_no_whole_motif(sheet.patches)
@@ -52,6 +89,8 @@ pub fn hides_answer(shape: Shape, sheet: Sheet) -> Bool {
 }
 
 fn moves_every_patch(answer: [Placement]) -> Bool {
+  claim result == is_out_of_order(answer)
+
   for cell, placement in answer {
     if placement.patch == cell { return false }
   }
@@ -59,8 +98,9 @@ fn moves_every_patch(answer: [Placement]) -> Bool {
   true
 }
 
-// Whether patches that touch in the quilt are never printed side by side.
 fn parts_all_neighbors(shape: Shape, answer: [Placement]) -> Bool {
+  claim result == keeps_neighbors_apart(shape, answer)
+
   for a, first in answer {
     for b, second in answer {
       if are_neighbors(shape.columns, a, b)
@@ -74,11 +114,15 @@ fn parts_all_neighbors(shape: Shape, answer: [Placement]) -> Bool {
 }
 
 fn are_neighbors(width: Length, a: Size, b: Size) -> Bool {
+  claim result == touch(width, a, b)
+
   (a / width - b / width).abs() + (a % width - b % width).abs() == 1
 }
 
 // Even a match that isn't in the answer would look like a hint.
 fn shows_no_whole_motif(patches: [Patch]) -> Bool {
+  claim result == has_no_match(columns(patches.size), patches)
+
   width = columns(patches.size)
   for place, patch in patches {
     if place % width > 0 and patches[place - 1].east.partner() == patch.west { return false }
@@ -88,8 +132,9 @@ fn shows_no_whole_motif(patches: [Patch]) -> Bool {
   true
 }
 
-// Whether at most a quarter of the patches, rounded up, need the same turn.
 fn favors_no_turn(answer: [Placement]) -> Bool {
+  claim result == faces_every_way(answer)
+
   for turns in 0..4 {
     if answer.count(placement => placement.turns == turns) > answer.size.ceil_div(4) {
       return false

@@ -3,7 +3,7 @@
 import random
 import ./cutting { Sheet }
 import ./designer
-import ./patches { Motif, Side, are_all_different, has_motif }
+import ./patches { Motif, Side, Turns, are_all_different, has_motif }
 import ./quilts { Layout, Shape, is_a_turning, is_ever_whole, is_finished }
 import ./solver
 
@@ -52,14 +52,41 @@ pub type Puzzle { pub readonly shape: Shape, pub readonly sheet: Sheet }
     }
   }
 
-  claim cutting.hides_answer(@shape, @sheet)
+  // The sheet gives nothing away, by the order of its patches or by the way that they face.
+  claim cutting.is_out_of_order(@sheet.answer)
+  claim cutting.keeps_neighbors_apart(@shape, @sheet.answer)
+  claim cutting.has_no_match(cutting.columns(@sheet.patches.size), @sheet.patches)
+  claim cutting.faces_every_way(@sheet.answer)
 
-// A visitor who leaves the patches in their printed order, and as they face, hasn't solved it.
+// A visitor who leaves the patches in their printed order hasn't solved it, however they're turned.
 pub proof fn is_never_printed_solved(puzzle: Puzzle, printed: Layout) {
   require puzzle.shape.columns >= 2
-  require every cell, placement in printed { placement.patch == cell and placement.turns == 0 }
+  require every cell, placement in printed { placement.patch == cell }
 
   claim not is_finished(puzzle.shape.columns, puzzle.sheet.patches, printed)
+
+  // The first two patches on the sheet would be neighbors in the quilt.
+  answer = puzzle.sheet.answer
+  if is_finished(puzzle.shape.columns, puzzle.sheet.patches, printed) {
+    (first, second) = quilts.turned_to_the_start(puzzle.shape, answer, printed)
+    prove answer[first].patch == 0 and answer[second].patch == 1
+    prove quilts.touch(cutting.columns(answer.size), 0, 1)
+  }
+}
+
+// Nor has one who moves them about, but leaves them all facing the same way.
+pub proof fn cannot_be_solved_without_turning(puzzle: Puzzle, moved: Layout, turns: Turns) {
+  require puzzle.shape.cells() >= 2
+  require every placement in moved { placement.turns == turns }
+
+  claim not is_finished(puzzle.shape.columns, puzzle.sheet.patches, moved)
+
+  // All of the answer's patches would face the same way too.
+  if is_finished(puzzle.shape.columns, puzzle.sheet.patches, moved) {
+    answer = puzzle.sheet.answer
+    quilts.turning_keeps_one_facing(puzzle.shape, answer, moved, turns)
+    prove answer.count(placement => placement.turns == answer[0].turns) == answer.size
+  }
 }
 
 // Returns none unless the sheet keeps every rule.

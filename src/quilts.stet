@@ -169,7 +169,61 @@ pub proof fn turning_keeps_neighbors(shape: Shape, row: Size, column: Size, turn
   claim row == 0 or touch(shape.columns, cell, cell_after(shape, row - 1, column, turns))
 }
 
-spec fn touch(columns: Length, a: Int, b: Int) -> Bool {
+spec fn turns_between(shape: Shape, from: [Placement], to: [Placement]) -> Turns {
+  require is_a_turning(shape, from, to)
+
+  claim is_turned_by(shape, from, to, result)
+
+  if is_turned_by(shape, from, to, 0) { return 0 }
+  if is_turned_by(shape, from, to, 1) { return 1 }
+  if is_turned_by(shape, from, to, 2) { 2 } else { 3 }
+}
+
+// Returns the two neighboring cells that a turn brings to the start of the top row.
+pub spec fn turned_to_the_start(shape: Shape, from: [Placement], to: [Placement]) -> (Int, Int) {
+  require shape.columns >= 2 and is_a_turning(shape, from, to)
+
+  claim 0 <= result.0 < from.size and 0 <= result.1 < from.size and to.size >= 2
+  claim touch(shape.columns, result.0, result.1)
+  claim from[result.0].patch == to[0].patch and from[result.1].patch == to[1].patch
+
+  turns = turns_between(shape, from, to)
+  (bottom, right) = (shape.rows - 1, shape.columns - 1)
+  (row, column, next_row, next_column) = match turns {
+    0 => (0, 0, 0, 1)
+    1 => (bottom, 0, bottom - 1, 0)
+    2 => (bottom, right, bottom, right - 1)
+    else => (0, right, 1, right)
+  }
+
+  prove cell_after(shape, row, column, turns) == 0
+  prove cell_after(shape, next_row, next_column, turns) == 1
+  (row * shape.columns + column, next_row * shape.columns + next_column)
+}
+
+// If all patches face one way after the whole quilt is turned, they did before.
+pub proof fn turning_keeps_one_facing(
+  shape: Shape,
+  from: [Placement],
+  to: [Placement],
+  facing: Turns,
+) {
+  require is_a_turning(shape, from, to)
+  require every placement in to { placement.turns == facing }
+
+  claim every placement in from { placement.turns == from[0].turns }
+
+  turns = turns_between(shape, from, to)
+  prove every cell in 0..from.size { (from[cell].turns + turns) % 4 == facing } by {
+    (row, column) = (cell / shape.columns, cell % shape.columns)
+    prove row < shape.rows and cell == row * shape.columns + column
+    prove to.get(cell_after(shape, row, column, turns)) is some(moved)
+      and moved.turns == (from[cell].turns + turns) % 4
+  }
+}
+
+// Whether two cells share a seam, in rows of `columns`.
+pub spec fn touch(columns: Length, a: Int, b: Int) -> Bool {
   (a - b).abs() == columns or ((a - b).abs() == 1 and max(a, b) % columns > 0)
 }
 
