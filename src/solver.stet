@@ -16,6 +16,8 @@ pub fn solve(shape: Shape, patches: [Patch]) -> List<Layout> {
     result.has(layout) == is_finished(shape.columns, patches, layout)
   }
 
+  claim result.all_distinct(layout => layout)
+
   var laid = List<Placement>(), found = List<Layout>()
   lay_the_rest(shape.columns, patches, list_fits(patches), edit laid, edit found)
   found
@@ -37,12 +39,19 @@ spec fn lists_all_fits(patches: [Patch], fits: Fits) -> Bool {
   }
 }
 
+spec fn lists_each_once(fits: Fits) -> Bool {
+  every gap: Gap {
+    if fits.get(gap) is some(placements) { placements.all_distinct(placement => placement) }
+  }
+}
+
 fn list_fits(patches: [Patch]) -> Fits {
-  claim lists_all_fits(patches, result)
+  claim lists_all_fits(patches, result) and lists_each_once(result)
 
   var fits = Fits()
   for patch in 0..patches.size {
     for turns in 0..4 {
+      invariant lists_each_once(fits)
       invariant every gap: Gap, other: Placement {
         is_listed(fits, gap, other)
           == (fills(patches, gap, other)
@@ -67,6 +76,10 @@ fn add_fit(edit fits: Fits, gap: Gap, placement: Placement) {
       == (is_listed(old fits, any_gap, other) or (any_gap == gap and other == placement))
   }
 
+  claim if lists_each_once(old fits) and not is_listed(old fits, gap, placement) {
+    lists_each_once(fits)
+  }
+
   fits.get_or_insert(gap, []).push(placement)
 }
 
@@ -81,7 +94,7 @@ fn next_gap(columns: Length, patches: [Patch], laid: [Placement]) -> Gap {
   gap
 }
 
-// Adds every finished layout that begins with `laid` to `found`.
+// Adds every finished layout that begins with `laid` to `found`, once each.
 fn lay_the_rest(
   columns: Length,
   patches: [Patch],
@@ -90,7 +103,10 @@ fn lay_the_rest(
   edit found: List<Layout>,
 ) {
   proved require lists_all_fits(patches, fits) and is_well_laid(columns, patches, laid)
+  proved require lists_each_once(fits) and found.all_distinct(layout => layout)
+  proved require every layout in found { not laid.is_prefix_of(layout) }
   claim laid == old laid
+  claim found.all_distinct(layout => layout)
   claim every layout: Layout {
     found.has(layout)
       == ((old found).has(layout)
@@ -105,6 +121,7 @@ fn lay_the_rest(
   candidates = fits.get(next_gap(columns, patches, laid)) else return
   for at, candidate in candidates {
     invariant laid == old laid
+    invariant found.all_distinct(layout => layout)
     invariant every layout: Layout {
       found.has(layout)
         == ((old found).has(layout)
