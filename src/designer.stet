@@ -1,7 +1,7 @@
 // Sews a random quilt, and alters its edges until its patches make no other.
 import random { Rng }
 import ./patches { End, Half, Motif, Patch, Side }
-import ./quilts { Edge, Layout, Placement, Seam, Shape }
+import ./quilts { Edge, Layout, Placement, Seam, Shape, is_a_turning, is_finished }
 import ./solver
 
 // A quilt whose alterations have stopped helping is thrown away after this many tries.
@@ -102,6 +102,14 @@ fn pick<T: Copy>(items: [T], edit rng: Rng) -> T? {
 
 // A rival is a finished layout that isn't the intended quilt, however it's turned.
 fn find_rivals(shape: Shape, patches: [Patch]) -> List<Layout> {
+  claim every layout: Layout {
+    result.has(layout)
+      == (is_finished(shape.columns, patches, layout)
+        and not is_a_turning(shape, quilts.as_given(patches.size), layout))
+  }
+
+  claim result.all_distinct(layout => layout)
+
   intended = quilts.as_given(patches.size)
   solver.solve(shape, patches).filter(layout => not quilts.is_same_quilt(shape, intended, layout))
 }

@@ -19,6 +19,8 @@ test "says how many quilts there were, and what it took to leave one" with scena
   with_tool(() => {
     expect run_command("-s 7").stderr
       == "Puzzle no. 7 has 9 patches and 4 motifs. They made 3 quilts at first, and one after 1 alteration.\n"
+    expect run_command("-s 7 -p 10").stderr
+      == "Puzzle no. 7 has 10 patches and 4 motifs. They made 9 quilts at first, and one after 3 alterations.\n"
     expect run_command("-s 7 -p 12 -m 6").stderr
       == "Puzzle no. 7 has 12 patches and 6 motifs. They made just one quilt from the start.\n"
   })
