@@ -4,7 +4,6 @@
 It works out where each half lands from the SVG's transforms, and has a search of its own.
 Points are complex numbers, with y down the page, so multiplying by 1j turns one clockwise.
 """
-import cmath
 import hashlib
 import json
 import math
@@ -13,6 +12,8 @@ import re
 import subprocess
 import xml.etree.ElementTree as xml
 from collections import Counter, namedtuple
+
+from ink import transformed
 
 SIDES = [-1j, 1, 1j, -1]  # north, east, south, west
 SHAPES = {9: (3, 3), 10: (2, 5), 12: (3, 4), 14: (2, 7), 15: (3, 5), 16: (4, 4)}
@@ -29,19 +30,6 @@ PRINTED = {
     15: ["7daf26768559", "2821a68fa136", "8ab5d4b40497"],
     16: ["0d095327ac7a", "a75d2c826169", "6c145c941931"],
 }
-
-
-def transformed(element, origin, unit):
-    for name, arguments in re.findall(r"(\w+)\((.*?)\)", element.get("transform", "")):
-        numbers = [float(word) for word in arguments.split()]
-        if name == "translate":
-            origin += unit * complex(*numbers)
-        elif name == "rotate":
-            unit *= cmath.rect(1, math.radians(*numbers))
-        else:
-            assert name == "scale" and len(numbers) == 1 and numbers[0] > 0
-            unit *= numbers[0]
-    return origin, unit
 
 
 def read_patches(element, origin=0j, unit=1 + 0j):
