@@ -66,16 +66,68 @@ def inspect_half(patch, half, marks):
     return side, (fabric.style["fill"], frozenset((fill, frozenset(itertools.chain(*lines))) for fill, lines in shapes))
 
 
+def inspect_trim(patch, marks):
+    """Checks that the rest of a patch looks the same after a quarter turn. Returns how it looks."""
+    layers = []
+    for (style, _), layer in itertools.groupby(marks, lambda mark: (mark.style, round(reach(mark, patch), 3))):
+        assert style["stroke-dasharray"] == "none", "dashes start somewhere, so they may show which way is up"
+        lines = seen_from(patch, [line for mark in layer for line in mark.outlines])
+        segments = {frozenset(ends) for line in lines for ends in zip(line, line[1:])}
+        turned = {frozenset(1j * point for point in ends) for ends in segments}
+        assert turned == segments, "a patch shows which way is up"
+        layers.append((style["fill"], style["stroke"], frozenset(segments)))
+
+    # Only the button is filled, and the lines are thin, so the halves show through.
+    for mark in marks:
+        assert ink.tag(mark.groups[-1].element) != "text" and reach(mark, patch) <= 1
+        if is_filled(mark):
+            assert all(abs(point) <= 10 for point in itertools.chain(*seen_from(patch, mark.outlines)))
+
+    return tuple(layers)
+
+
+def bounds(marks):
+    points = [point for mark in marks for line in ink.visible(mark) for point in line]
+    xs, ys = [point.real for point in points], [point.imag for point in points]
+    margin = max(reach(mark, mark.groups[0]) for mark in marks)
+    return min(xs) - margin, min(ys) - margin, max(xs) + margin, max(ys) + margin
+
+
+def overlap(first, second):
+    return all(first[axis] < second[axis + 2] and second[axis] < first[axis + 2] for axis in (0, 1))
+
+
+def inspect_surroundings(marks):
+    """Checks that nothing is drawn on or among the patches to cut out, or over the finished quilt."""
+    paper, *marks = filter(ink.visible, marks)
+    assert paper.style["fill"] == "#fff" and bounds([paper]) == (0, 0, 190, 254)
+    for part in "cutting-sheet", "answer":
+        patches = [
+            at for at, mark in enumerate(marks)
+            if group_with(mark, "class") and group_with(mark, "id").element.get("id") == part
+        ]
+        area = bounds([marks[at] for at in patches])
+
+        # The finished quilt lies on its binding.
+        start = patches[0] if part == "answer" else 0
+        for at in set(range(start, len(marks))) - set(patches):
+            assert not overlap(area, bounds([marks[at]])), f"something is drawn among the patches in {part}"
+
+
 def inspect(page, columns, rows, looks):
     assert [page.get(name) for name in ("width", "height", "viewBox")] == ["190mm", "254mm", "0 0 190 254"]
-    patches = split_by(ink.read_marks(page), "class")
+    all_marks = ink.read_marks(page)
+    inspect_surroundings(all_marks)
+    patches = split_by(all_marks, "class")
     del patches[None]
     assert len(patches) == 2 * columns * rows
 
-    by_place = {}
+    by_place, trims = {}, set()
     for patch, marks in patches.items():
         halves = split_by(marks, "clip-path")
-        del halves[None]
+        trim = halves.pop(None)
+        assert marks[-len(trim):] == trim, "a half is drawn over the trim"
+        trims.add(inspect_trim(patch, trim))
         sides = []
         for half, its_marks in halves.items():
             side, look = inspect_half(patch, half, its_marks)
@@ -84,6 +136,8 @@ def inspect(page, columns, rows, looks):
             sides.append(side)
             by_place.setdefault(rounded(half.origin), []).append((name, rounded(half.unit)))
         assert len(sides) == 4 and set(sides) == set(SIDES)
+
+    assert len(trims) == 1, "a patch has a label"
 
     # At each seam of the finished quilt, one motif is drawn twice over, and each patch shows its share.
     seams = [halves for halves in by_place.values() if len(halves) > 1]
