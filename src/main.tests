@@ -35,6 +35,20 @@ test "a random puzzle can be made again from its number" with scenarios {
   })
 }
 
+test "the sheet has the number, and the slip has all that a reprint needs" with scenarios {
+  with_tool(() => {
+    (sheet, slip) =
+      run_command("-s 18446744073709551615 -p 10 -m 6").stdout.cut_text(`<g id="answer">`)
+    expect sheet.contains(">Puzzle no. 18446744073709551615<")
+    expect slip?.contains(">Puzzle no. 18446744073709551615<") == true
+    expect slip?.contains(">10 patches, 6 motifs<") == true
+  })
+}
+
+test "with no number given, each run makes a new puzzle" with scenarios {
+  with_tool(() => { expect run_command("").stdout != run_command("").stdout })
+}
+
 test "--no-answer leaves off the slip, and nothing else" with scenarios {
   with_tool(() => {
     (sheet, slip) = run_command("-s 7").stdout.cut_text(`<g id="answer">`)
