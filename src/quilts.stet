@@ -216,7 +216,6 @@ pub proof fn turning_keeps_one_facing(
   turns = turns_between(shape, from, to)
   prove every cell in 0..from.size { (from[cell].turns + turns) % 4 == facing } by {
     (row, column) = (cell / shape.columns, cell % shape.columns)
-    prove row < shape.rows and cell == row * shape.columns + column
     prove to.get(cell_after(shape, row, column, turns)) is some(moved)
       and moved.turns == (from[cell].turns + turns) % 4
   }
