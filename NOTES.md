@@ -15,7 +15,8 @@
 3. No two patches are the same, however I turn them.
 4. The cutting sheet never shows me the answer, by the order of its patches or by the way they face.
 5. The picture of the finished quilt is that one quilt, made of the very patches that I cut out.
-6. The same options and seed make the same page, so I can print a lost puzzle again.
+6. The same options and seed make the same page, so I can print a lost puzzle again. A later
+   version of the program prints the same patches for them, at the same size.
 
 ## Other rules
 - Outer edges carry halves too, so nothing marks a patch as a corner or a side.
@@ -23,5 +24,6 @@
 - A patch has no label or marking that shows which way is up.
 - If a patch would fit its place in two ways, that counts as two quilts, even if they look alike.
 - A line on standard error gives the puzzle's number, how many quilts there were at first, and how many
-  alterations it took to leave one. Altering an inner edge changes the half across the seam too.
+  alterations it took to leave one. Altering an inner edge changes the half across the seam too. If a
+  quilt is thrown away because alterations stopped helping, both counts start again with the next.
 - A file is saved whole or not at all.

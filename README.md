@@ -30,18 +30,38 @@ The exit code is 2 for a wrong option, and 1 if the page can't be written.
 
 ## How sure it is
 
-**Proved:** the search finds every way to lay the patches in the quilt's shape with all inner edges
-matched, and nothing else. The tests for "the same quilt, turned" and "the same patch, turned" are exact.
+**Proved:**
+- The search finds every way to lay the patches in the quilt's shape with all inner edges matched. It
+  lists each way once, and nothing else.
+- The tests for "the same quilt, turned" and "the same patch, turned" are exact, and so is each test in
+  the check below.
+- A sheet that passes that check can't be solved by leaving its patches in their printed order, however
+  they're turned, or by moving them about while they all face the same way.
 
-**Checked on every run,** by a check that's proved to come before any page is drawn:
+**Checked on every run,** by a check that's proved to come before any page is drawn. If it failed, the
+program would stop with no page.
 - The patches make exactly one quilt of that shape, apart from turning the whole thing, and the answer
-  is that quilt. This uses the proved search, on the patches as they're printed.
+  is that quilt. This uses the proved search, on the patches as they're dealt.
 - No two patches are the same under rotation.
-- The sheet is scrambled: no patch keeps its place in the order, no neighbors in the quilt are printed
-  side by side, no motif is whole across a gap, and no turn suits more than a quarter of the patches,
-  rounded up. It's proved that this rules out a sheet that's already solved. The rest of what this
-  check looks for is only tested.
+- There are as many motifs as were asked for, and each is whole somewhere in the finished quilt.
+- The sheet is scrambled: no neighbors in the quilt are printed side by side or one above the other, no
+  motif is whole across a gap, and no turn suits more than a quarter of the patches, rounded up. No patch
+  keeps its place in reading order, with the quilt upright and not on its side as the slip shows it.
 
-**Only tested:** that a puzzle is always found, the count of quilts in the summary, that a seed repeats,
-and the drawing. For every size and number of motifs, test/read_back.py reads the patches and the answer
-back from the SVG, and solves them with a search of its own. The artwork was checked by eye.
+The proofs stop at the list of patches and its answer. They don't reach the options, the SVG or the file.
+
+**Only tested:**
+- That a puzzle is always found, and passes the check.
+- The numbers in the summary. The count of quilts divides the proved list of layouts by the 2 or 4 ways
+  that a quilt can face, and tests compare that with counting them one by one.
+- That a number makes the same puzzle again. The compiler keeps clocks, files and outside randomness away
+  from the page, and tests hold some numbers of every size and count of motifs to the patches that they
+  print today.
+- That the page shows those patches and their quilt. For every size and count of motifs,
+  test/read_back.py reads them back from the SVG, and solves them with a search of its own.
+- The ink. For every size, test/inspect_ink.py works out the shapes that the SVG paints. Each half fills
+  its own triangle and meets its other half, no two halves are drawn alike, and nothing shows which way is
+  up, labels a patch or covers one. It uses no browser, and refuses any SVG that test/ink.py can't read.
+- That a file is saved whole or not at all.
+
+Whether a heart looks like a heart was checked by eye. The scripts need Python 3.10 or later.
