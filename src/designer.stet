@@ -91,6 +91,7 @@ fn remove_rivals(shape: Shape, motifs: [Motif], take start: List<Patch>, edit rn
     }
   }
 
+  // Even if the last try left no rival. Keeping that quilt would change what some numbers print.
   none
 }
 

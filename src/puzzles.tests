@@ -48,6 +48,14 @@ test "so does one whose first quilt is thrown away" {
   )
 }
 
+test "so does one whose first quilt is thrown away though the last try left no rival" {
+  expect prints(
+    Recipe { size: :ten, motifs: 4, seed: 21113 },
+    "CDfE CcCF dDdd dfCC EECd eEdF fecc efED dcED cFDe",
+    "32 61 92 43 00 23 51 81 70 10",
+  )
+}
+
 fn check(quilt: Str, motif_count: Int = 6) -> Puzzle? {
   var rng = random.new(0)
   Puzzle.of(
