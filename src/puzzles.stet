@@ -58,6 +58,14 @@ pub type Puzzle { pub readonly shape: Shape, pub readonly sheet: Sheet }
   claim cutting.has_no_match(cutting.columns(@sheet.patches.size), @sheet.patches)
   claim cutting.faces_every_way(@sheet.answer)
 
+// A visitor who lays the quilt on its side, as the slip shows it, finds no other one that way.
+pub proof fn has_no_other_quilt_on_its_side(puzzle: Puzzle, sideways: Layout) {
+  require is_finished(puzzle.shape.rows, puzzle.sheet.patches, sideways)
+
+  spec upright = quilts.stood_upright(puzzle.shape, puzzle.sheet.patches, sideways)
+  claim is_a_turning(puzzle.shape, puzzle.sheet.answer, upright)
+}
+
 // A visitor who leaves the patches in their printed order hasn't solved it, however they're turned.
 pub proof fn is_never_printed_solved(puzzle: Puzzle, printed: Layout) {
   require puzzle.shape.columns >= 2
@@ -74,6 +82,29 @@ pub proof fn is_never_printed_solved(puzzle: Puzzle, printed: Layout) {
   }
 }
 
+// Nor has one who turns them where they lie, on a sheet that has the quilt's outline. A sheet of
+// twelve has it on its side.
+pub proof fn is_never_solved_where_it_lies(puzzle: Puzzle, printed: Layout) {
+  spec width = cutting.columns(puzzle.sheet.patches.size)
+
+  require puzzle.shape.columns >= 2
+  require width == puzzle.shape.columns or width == puzzle.shape.rows
+  require every cell, placement in printed { placement.patch == cell }
+
+  claim not is_finished(width, puzzle.sheet.patches, printed)
+
+  if width == puzzle.shape.columns {
+    is_never_printed_solved(puzzle, printed)
+  } else if is_finished(width, puzzle.sheet.patches, printed) {
+    // The last patches of the sheet's first two rows would be neighbors in the quilt.
+    answer = puzzle.sheet.answer
+    upright = quilts.stood_upright(puzzle.shape, puzzle.sheet.patches, printed)
+    (first, second) = quilts.turned_to_the_start(puzzle.shape, answer, upright)
+    prove answer[first].patch == width - 1 and answer[second].patch == 2 * width - 1
+    prove quilts.touch(width, width - 1, 2 * width - 1)
+  }
+}
+
 // Nor has one who moves them about, but leaves them all facing the same way.
 pub proof fn cannot_be_solved_without_turning(puzzle: Puzzle, moved: Layout, turns: Turns) {
   require puzzle.shape.cells() >= 2
@@ -86,6 +117,23 @@ pub proof fn cannot_be_solved_without_turning(puzzle: Puzzle, moved: Layout, tur
     answer = puzzle.sheet.answer
     quilts.turning_keeps_one_facing(puzzle.shape, answer, moved, turns)
     prove answer.count(placement => placement.turns == answer[0].turns) == answer.size
+  }
+}
+
+// Not even with the quilt on its side.
+pub proof fn cannot_be_solved_sideways_without_turning(
+  puzzle: Puzzle,
+  moved: Layout,
+  turns: Turns,
+) {
+  require puzzle.shape.cells() >= 2
+  require every placement in moved { placement.turns == turns }
+
+  claim not is_finished(puzzle.shape.rows, puzzle.sheet.patches, moved)
+
+  if is_finished(puzzle.shape.rows, puzzle.sheet.patches, moved) {
+    upright = quilts.stood_upright(puzzle.shape, puzzle.sheet.patches, moved)
+    cannot_be_solved_without_turning(puzzle, upright, (turns + 3) % 4)
   }
 }
 

@@ -221,6 +221,52 @@ pub proof fn turning_keeps_one_facing(
   }
 }
 
+// Takes a quilt that's laid on its side, in rows of `shape.rows`, and turns it back
+// counterclockwise.
+pub spec fn stood_upright(shape: Shape, patches: [Patch], sideways: [Placement]) -> [Placement] {
+  require patches.size == shape.cells() and is_finished(shape.rows, patches, sideways)
+
+  claim is_finished(shape.columns, patches, result)
+  claim every cell, placement in result {
+    placement == sideways[cell_on_its_side(shape, cell)].turned(3)
+  }
+
+  upright =
+    range_list(0, shape.cells()).map(cell => sideways[cell_on_its_side(shape, cell)].turned(3))
+  prove every cell in 1..shape.cells() {
+    if cell % shape.columns > 0 {
+      are_whole(shown(patches, upright[cell - 1]).east, shown(patches, upright[cell]).west)
+    }
+  } by {
+    at = cell_on_its_side(shape, cell)
+    prove if cell % shape.columns > 0 { cell_on_its_side(shape, cell - 1) == at - shape.rows } by {
+      cases shape.columns
+    }
+  }
+
+  prove every cell in shape.columns..shape.cells() {
+    are_whole(
+      shown(patches, upright[cell - shape.columns]).south,
+      shown(patches, upright[cell]).north,
+    )
+  } by {
+    at = cell_on_its_side(shape, cell)
+    prove cell_on_its_side(shape, cell - shape.columns) == at + 1
+    prove (at + 1) % shape.rows > 0
+  }
+
+  upright
+}
+
+// Where a cell of the upright quilt is after a clockwise quarter turn.
+pub spec fn cell_on_its_side(shape: Shape, cell: Int) -> Int {
+  require 0 <= cell < shape.cells()
+
+  claim 0 <= result < shape.cells()
+
+  cell % shape.columns * shape.rows + shape.rows - 1 - cell / shape.columns
+}
+
 // Whether two cells share a seam, in rows of `columns`.
 pub spec fn touch(columns: Length, a: Int, b: Int) -> Bool {
   (a - b).abs() == columns or ((a - b).abs() == 1 and max(a, b) % columns > 0)
