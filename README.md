@@ -2,7 +2,8 @@
 
 Makes an edge-matching puzzle to print, cut out and hand around. Each edge of each square patch has
 the top or the bottom of a heart, house, tree, star, tulip or boat, and the patches make just one
-quilt in which every inner edge completes its picture.
+quilt of the size on the sheet in which every inner edge completes its picture. They may match in other
+outlines too, such as twelve patches in 2 by 6, so tell your visitors the size.
 
 The program sews a random quilt, counts the ways that its patches can be placed and turned, and alters
 edges until only one is left. It writes one SVG page, which fits A4 or Letter paper. The scrambled
@@ -25,8 +26,8 @@ Open the file in a browser to print it.
 | `--no-answer` | Leaves off the slip with the finished quilt |
 | `-o`, `--out FILE` | Saves the page, replacing any file of that name, and doesn't print it |
 
-Most puzzles take a blink. Sixteen patches with four motifs take from one to several seconds.
-The exit code is 2 for a wrong option, and 1 if the page can't be written.
+Most puzzles take a blink. Sixteen patches with four motifs usually take about a second, and
+sometimes ten. The exit code is 2 for a wrong option, and 1 if the page can't be written.
 
 ## How sure it is
 
@@ -35,8 +36,11 @@ The exit code is 2 for a wrong option, and 1 if the page can't be written.
   lists each way once, and nothing else.
 - The tests for "the same quilt, turned" and "the same patch, turned" are exact, and so is each test in
   the check below.
-- A sheet that passes that check can't be solved by leaving its patches in their printed order, however
-  they're turned, or by moving them about while they all face the same way.
+- A sheet that passes that check has no second quilt when it's laid on its side, as the slip shows it.
+- It can't be solved by laying its patches into the upright quilt in their printed order, however they're
+  turned. If it's printed in the quilt's outline (9, 12 or 16 patches), it can't be solved by turning them
+  where they lie.
+- It can't be solved by moving them about while they all face the same way, upright or on its side.
 
 **Checked on every run,** by a check that's proved to come before any page is drawn. If it failed, the
 program would stop with no page.

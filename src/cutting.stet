@@ -44,7 +44,7 @@ fn deal(quilt: [Patch], edit rng: Rng) -> Sheet {
   Sheet { patches, answer }
 }
 
-// No patch is printed at the place that it has in the quilt.
+// No patch has the same place in reading order on the sheet as in the upright quilt.
 pub spec fn is_out_of_order(answer: [Placement]) -> Bool {
   every cell, placement in answer { placement.patch != cell }
 }

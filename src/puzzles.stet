@@ -1,5 +1,5 @@
 // Makes a puzzle from a recipe. Only patches that pass the final check can become a Puzzle, and
-// only a Puzzle can be drawn.
+// a page can only be made from a Puzzle.
 import random
 import ./cutting { Sheet }
 import ./designer
@@ -31,7 +31,7 @@ pub type Puzzle { pub readonly shape: Shape, pub readonly sheet: Sheet }
   claim @sheet.patches.size == @shape.cells()
   claim is_finished(@shape.columns, @sheet.patches, @sheet.answer)
 
-  // They make no other.
+  // They make no other of this shape.
   claim every layout: Layout {
     if is_finished(@shape.columns, @sheet.patches, layout) {
       is_a_turning(@shape, @sheet.answer, layout)
