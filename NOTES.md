@@ -1,20 +1,7 @@
 # Notes
 
 ## Open questions
-- **Does "exactly one finished quilt" cover other outlines?** It's taken to mean one quilt of the size
-  that's printed on the sheet, and other outlines often match too. Of numbers 0 to 199 with the default
-  motifs, 118 puzzles of twelve patches also make a 2 by 6 quilt (no. 1 does), and 67 of sixteen make a
-  2 by 8 one. All 200 of every size make one long row, so a visitor has to be told the size in any case.
-  The alternative is to rule out 2 by 6 and 2 by 8 as well. That would change what those numbers print,
-  against rule 6, and may put sixteen patches with four motifs out of reach.
-- **Should there be quilts of 11 or 13 patches?** The spec says nine to sixteen, but those two counts
-  make no rectangle other than a single strip. They're refused, with a message that lists the others.
-- **May the answer share a page with the patches?** The spec puts both in the SVG, and says that the
-  cutting sheet never shows the answer. So the answer is on a slip that the host cuts off first.
-- **May a patch be printed where the slip shows it?** A patch never keeps its place in the upright quilt,
-  but the slip shows the quilt on its side. On about two pages in three, some patch has the same place in
-  reading order on both, as in any shuffle. Nothing marks it, and none of its neighbors is beside it, so
-  this isn't taken to show the answer. Ruling it out would change what those numbers print.
+None.
 
 ## Rules that must always hold
 1. The patches that I cut out can be made into a quilt in which every inner edge completes a motif.
@@ -24,8 +11,15 @@
 5. The picture of the finished quilt is that one quilt, made of the very patches that I cut out.
 6. The same options and seed make the same page, so I can print a lost puzzle again. A later
    version of the program prints the same patches for them, at the same size.
+7. An easy board can be finished without a guess, and couldn't be with fewer starters.
+8. Every starter and hint is true of the one quilt that my cut patches make.
+9. A board shows no patch but its level's starters, and my cut patches fit its squares.
 
 ## Other rules
+- "Exactly one quilt" means one of the size on the sheet. The patches often match in other outlines too.
+- 11 and 13 patches are refused, since they make no rectangle but a single strip.
+- The answer may share a page with the patches, on a slip that the host cuts off first.
+- A patch may happen to be printed where the slip shows it. Nothing marks it.
 - Outer edges carry halves too, so nothing marks a patch as a corner or a side.
 - Every motif in a puzzle is whole at least once in its finished quilt.
 - A patch has no label or marking that shows which way is up.
@@ -34,3 +28,20 @@
   alterations it took to leave one. Altering an inner edge changes the half across the seam too. If a
   quilt is thrown away because alterations stopped helping, both counts start again with the next.
 - A file is saved whole or not at all.
+- The cutting sheet gives the counts of patches and motifs beside its number, so that a host can ask
+  for a handout's board and hints.
+- Squares are named as the slip shows the quilt: rows A to D from the top, and columns from 1 at the left.
+- An empty square is *sure* when it shares an edge with a laid patch, and just one loose patch, turned
+  just one way, matches all its laid neighbors. The *starters* are the fewest squares that, laid as on
+  the slip, let the quilt be finished by filling only sure squares. Among equally small sets, they're the
+  one whose first square is earliest in reading order, then its second, and so on.
+- An easy board shows all the starters, a medium one the first in reading order, and a hard one none.
+  Each faces as on the slip, and the file holds nothing of any other patch.
+- A board's squares touch, and each one's name can be read off it. Its page is no larger than the cutting
+  sheet's, upright or sideways, so the 2 by 7 board comes in two parts, to cut out and tape together.
+- A board gives the puzzle's number, patches, motifs and level, says what to do, and shows each of the
+  puzzle's motifs whole, with its name. The easy one says how to finish without guessing.
+- Hints have a line for each square: the starters in reading order, and then each time the first square
+  in reading order that's sure.
+- `--board` and `--hints` each need `--seed`, and can't be used together. `--hints` refuses `--no-answer`,
+  and a board ignores it. A refusal names the options at fault.
