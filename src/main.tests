@@ -35,11 +35,11 @@ test "a random puzzle can be made again from its number" with scenarios {
   })
 }
 
-test "the sheet has the number, and the slip has all that a reprint needs" with scenarios {
+test "the sheet and the slip each have all that a reprint needs" with scenarios {
   with_tool(() => {
     (sheet, slip) =
       run_command("-s 18446744073709551615 -p 10 -m 6").stdout.cut_text(`<g id="answer">`)
-    expect sheet.contains(">Puzzle no. 18446744073709551615<")
+    expect sheet.contains(">Puzzle no. 18446744073709551615 (10 patches, 6 motifs)<")
     expect slip?.contains(">Puzzle no. 18446744073709551615<") == true
     expect slip?.contains(">10 patches, 6 motifs<") == true
   })

@@ -42,7 +42,7 @@ fn cutting_sheet(recipe: Recipe, puzzle: Puzzle) -> Html {
     <text x="95" y="9" font-size="7.5" fill="#841a2a">Quilt Squares That Match</text>
     <text x="95" y="16.5">Cut out the {patches.size} patches. Move and turn them to make a {puzzle.shape.columns} by {puzzle.shape.rows} quilt, so that wherever</text>
     <text x="95" y="21.5">two patches meet, a top and a bottom make a whole picture. There is just one such quilt.</text>
-    {centered(patches_area, width, height, drawing.grid(patches, columns, cutting_gap))}<text x="95" y="199.5" font-size="2.6">Puzzle no. {recipe.seed}</text>
+    {centered(patches_area, width, height, drawing.grid(patches, columns, cutting_gap))}<text x="95" y="199.5" font-size="2.6">Puzzle no. {recipe.label()}</text>
     </g>
 
     """
