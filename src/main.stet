@@ -1,6 +1,7 @@
-// Reads the options, makes a puzzle, and prints or saves its page.
+// Reads the options, makes a puzzle, and prints or saves its page or its hints.
 import cli
 import io
+import ./hints
 import ./page
 import ./puzzles { MotifCount, QuiltSize, Recipe }
 
@@ -10,8 +11,11 @@ data Options {
   motifs: MotifCount?,  // how many motifs; fewer is harder, and the default grows with the quilt
   seed: u64?,  // the puzzle's number, to make the same one again; random by default
   no_answer: Bool,  // leave off the slip that shows the finished quilt
-  out: cli.File?,  // save the page here, and don't print it
+  hints: Bool,  // write a hint for each square, in place of the page; needs --seed
+  out: cli.File?,  // save the output here, and don't print it
 }
+  where not hints or seed is not none, "--hints needs --seed, to say which puzzle",
+    not (hints and no_answer), "--hints give the answer, so they can't go with --no-answer"
 
 Options is cli.Cli {
   patches as "-p --patches N",
@@ -39,8 +43,13 @@ fn main() -> u8 {
   options = cli.read<Options>("quilt") catch e { return cli.report(e) }
   recipe = choose_recipe(options)
   outcome = puzzles.make(recipe)
-  svg = page.svg(recipe, outcome.puzzle, has_answer: not options.no_answer)
-  io.save_or_print(options.out?.path(), add => add(svg)) catch e {
+  output = if options.hints {
+    hints.text(recipe, outcome.puzzle)
+  } else {
+    page.svg(recipe, outcome.puzzle, has_answer: not options.no_answer)
+  }
+
+  io.save_or_print(options.out?.path(), add => add(output)) catch e {
     return io.report(1, "quilt: {e}")
   }
 

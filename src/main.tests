@@ -86,3 +86,105 @@ test "says so when the page can't be saved" with scenarios {
 test "whatever fails, the file has the old page or the new one" with scenarios {
   with_tool(() => check_all_or_nothing("-s 7 -m 6 -o old.svg"))
 }
+
+test "hints give the starters, and then each square as it becomes sure" with scenarios {
+  with_tool(() => {
+    expect run_command("--hints -s 7").stdout == """
+      Hints for puzzle no. 7 (9 patches, 4 motifs). Edges go clockwise from the top.
+      Start A1: house bottom, boat top, tree bottom, tulip bottom
+      Start A3: boat bottom, house bottom, house bottom, tulip bottom
+      Start C3: boat bottom, tulip bottom, boat top, boat top
+      Then A2: house top, tulip top, tree bottom, boat bottom
+      Then B3: house top, house bottom, boat top, tree bottom
+      Then B2: tree top, tree top, tulip top, house bottom
+      Then B1: tree top, house top, tulip top, tree bottom
+      Then C2: tulip bottom, boat bottom, boat bottom, house top
+      Then C1: tulip bottom, house bottom, tulip bottom, tree top
+
+      """
+  })
+}
+
+test "hints may start from one square" with scenarios {
+  with_tool(() => {
+    expect run_command("--hints -m 6 -s 6").stdout == """
+      Hints for puzzle no. 6 (9 patches, 6 motifs). Edges go clockwise from the top.
+      Start A2: star bottom, tulip top, star bottom, star top
+      Then A1: heart top, star bottom, house top, tulip top
+      Then B2: star top, heart bottom, tree top, heart top
+      Then B1: house bottom, heart bottom, house bottom, tree bottom
+      Then C1: house top, boat bottom, heart top, heart bottom
+      Then B3: tree top, tree top, boat top, heart top
+      Then A3: heart bottom, tulip bottom, tree bottom, tulip bottom
+      Then C2: tree bottom, tree top, heart bottom, boat top
+      Then C3: boat bottom, tulip top, tree bottom, tree bottom
+
+      """
+  })
+}
+
+test "hints for an oblong quilt name its squares as the slip shows them" with scenarios {
+  with_tool(() => {
+    expect run_command("--hints -p 10 -m 6 -s 23").stdout == """
+      Hints for puzzle no. 23 (10 patches, 6 motifs). Edges go clockwise from the top.
+      Start A1: tree bottom, tree bottom, house bottom, house top
+      Start A2: house top, star bottom, house top, tree top
+      Start A3: house top, heart top, tree top, star top
+      Start A4: boat top, tulip top, boat bottom, heart bottom
+      Start A5: tulip bottom, boat bottom, house bottom, tulip bottom
+      Then B2: house bottom, star bottom, tree top, tree top
+      Then B1: house top, tree bottom, tulip bottom, tulip top
+      Then B3: tree bottom, heart top, tree bottom, star top
+      Then B4: boat top, tulip top, heart top, heart bottom
+      Then B5: house top, tulip top, star bottom, tulip bottom
+
+      """
+  })
+}
+
+test "hints for the largest quilt reach row D" with scenarios {
+  with_tool(() => {
+    expect run_command("--hints -p 16 -s 2027").stdout == """
+      Hints for puzzle no. 2027 (16 patches, 6 motifs). Edges go clockwise from the top.
+      Start A2: tulip top, tulip bottom, star top, house bottom
+      Start B3: tree bottom, boat top, house bottom, heart bottom
+      Start D3: heart bottom, tulip top, boat bottom, heart top
+      Then A3: star top, heart top, tree top, tulip top
+      Then B2: star bottom, heart top, tree top, tree top
+      Then C3: house top, tulip bottom, heart top, tree top
+      Then C2: tree bottom, tree bottom, boat bottom, tulip top
+      Then C4: house top, star bottom, star bottom, tulip top
+      Then B4: star top, star top, house bottom, boat bottom
+      Then A4: house top, heart top, star bottom, heart bottom
+      Then D2: boat top, heart bottom, boat top, boat top
+      Then D4: star top, house top, tulip bottom, tulip bottom
+      Then C1: house top, tulip bottom, boat top, house top
+      Then B1: star top, tree bottom, house bottom, star top
+      Then A1: tree bottom, house top, star bottom, tree top
+      Then D1: boat bottom, boat bottom, tree bottom, house top
+
+      """
+  })
+}
+
+test "hints are printed or saved, with the usual summary" with scenarios {
+  with_tool(() => {
+    printed = run_command("--hints -s 7 -p 14")
+    expect printed.exit_code == 0 and printed.stderr == run_command("-s 7 -p 14").stderr
+    expect run_command("--hints -s 7 -p 14 -o old.svg") == CommandResult { stderr: printed.stderr }
+    expect read_file("old.svg") == printed.stdout
+  })
+}
+
+test "refuses options that don't go together, and names them" with scenarios {
+  (options, at_fault) =
+    each(("--hints", "--hints --seed"), ("--hints --no-answer -s 7", "--hints --no-answer"))
+
+  with_tool(() => {
+    refused = run_command(options)
+    expect refused.exit_code == 2 and refused.stdout == ""
+    expect at_fault.words().all(option => refused.stderr.contains(option))
+    expect run_command("{options} -o old.svg") == refused
+    expect read_file("old.svg") == "old"
+  })
+}
