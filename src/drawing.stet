@@ -16,13 +16,16 @@ pub fn grid(patches: [Patch], columns: Int, gap: Int) -> Html {
   for at, patch in patches {
     x = at % columns * (patch_units + gap) + patch_units / 2
     y = at / columns * (patch_units + gap) + patch_units / 2
-    halves = Side.all.map(side => draw_half(patch.edge(side), side))
-    drawn.push(
-      "<g class=\"patch\" transform=\"translate({x} {y})\">{halves}<use href=\"#trim\"/></g>\n"
-    )
+    drawn.push(draw_patch(patch, x, y))
   }
 
   "{drawn}"
+}
+
+// Draws a patch with its middle at this point.
+pub fn draw_patch(patch: Patch, x: Int, y: Int) -> Html {
+  halves = Side.all.map(side => draw_half(patch.edge(side), side))
+  "<g class=\"patch\" transform=\"translate({x} {y})\">{halves}<use href=\"#trim\"/></g>\n"
 }
 
 // A top half stands upright on the south edge, and a bottom half hangs from the north edge. From

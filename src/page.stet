@@ -7,8 +7,8 @@ import ./puzzles { Puzzle, Recipe }
 data Area { left: F64, top: F64, width: F64, height: F64 }
 
 // This fits inside a printer's margins on both A4 and Letter paper.
-const page_width = 190
-const page_height = 254
+pub const page_width = 190
+pub const page_height = 254
 
 const patches_area = Area { left: 3.0, top: 27.0, width: 184.0, height: 168.0 }
 const answer_area = Area { left: 83.0, top: 205.0, width: 104.0, height: 47.0 }
@@ -21,11 +21,16 @@ const binding = 12
 
 pub fn svg(recipe: Recipe, puzzle: Puzzle, has_answer: Bool) -> Text uses nothing {
   slip: Html = if has_answer { answer_slip(recipe, puzzle) } else { "" }
+  document(recipe, page_width, page_height, "{cutting_sheet(recipe, puzzle)}{slip}")
+}
+
+// Returns a whole SVG file, with this on white paper.
+pub fn document(recipe: Recipe, width: Int, height: Int, content: Html) -> Text {
   page: Html = """
-    <svg xmlns="http://www.w3.org/2000/svg" width="{page_width}mm" height="{page_height}mm" viewBox="0 0 {page_width} {page_height}" font-family="Georgia, 'DejaVu Serif', serif" font-size="3.4" fill="#3d3229">
+    <svg xmlns="http://www.w3.org/2000/svg" width="{width}mm" height="{height}mm" viewBox="0 0 {width} {height}" font-family="Georgia, 'DejaVu Serif', serif" font-size="3.4" fill="#3d3229">
     <title>Quilt Squares That Match, no. {recipe.seed}</title>
-    {drawing.fabrics}<rect width="{page_width}" height="{page_height}" fill="#fff"/>
-    {cutting_sheet(recipe, puzzle)}{slip}</svg>
+    {drawing.fabrics}<rect width="{width}" height="{height}" fill="#fff"/>
+    {content}</svg>
 
     """
 
@@ -35,8 +40,7 @@ pub fn svg(recipe: Recipe, puzzle: Puzzle, has_answer: Bool) -> Text uses nothin
 fn cutting_sheet(recipe: Recipe, puzzle: Puzzle) -> Html {
   patches = puzzle.sheet.patches
   columns = cutting.columns(patches.size)
-  width = columns * (patch_units + cutting_gap) - cutting_gap
-  height = patches.size.ceil_div(columns) * (patch_units + cutting_gap) - cutting_gap
+  (width, height) = grid_size(patches.size)
   """
     <g id="cutting-sheet" text-anchor="middle" stroke-width="0.5">
     <text x="95" y="9" font-size="7.5" fill="#841a2a">Quilt Squares That Match</text>
@@ -46,6 +50,19 @@ fn cutting_sheet(recipe: Recipe, puzzle: Puzzle) -> Html {
     </g>
 
     """
+}
+
+// Returns the width and height of the patches to cut out, in a patch's own units.
+fn grid_size(count: Size) -> (Int, Int) {
+  columns = cutting.columns(count)
+  step = patch_units + cutting_gap
+  (columns * step - cutting_gap, count.ceil_div(columns) * step - cutting_gap)
+}
+
+// Returns the length of a cut patch's unit, on a sheet of this many.
+pub fn patch_scale(count: Size) -> F64 {
+  (width, height) = grid_size(count)
+  rounded(scale_to_fit(patches_area, width, height))
 }
 
 fn answer_slip(recipe: Recipe, puzzle: Puzzle) -> Html {
@@ -81,10 +98,14 @@ fn finished_quilt(puzzle: Puzzle) -> Html {
 
 // Makes a picture of this width and height as large as the area allows.
 fn centered(area: Area, width: Int, height: Int, picture: Html) -> Html {
-  scale = min(area.width / F64(width), area.height / F64(height))
+  scale = scale_to_fit(area, width, height)
   left = area.left + (area.width - scale * F64(width)) / 2.0
   top = area.top + (area.height - scale * F64(height)) / 2.0
   "<g transform=\"translate({rounded(left)} {rounded(top)}) scale({rounded(scale)})\">\n{picture}</g>\n"
 }
 
-fn rounded(number: F64) -> F64 { (number * 10_000.0).round() / 10_000.0 }
+fn scale_to_fit(area: Area, width: Int, height: Int) -> F64 {
+  min(area.width / F64(width), area.height / F64(height))
+}
+
+pub fn rounded(number: F64) -> F64 { (number * 10_000.0).round() / 10_000.0 }
