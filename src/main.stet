@@ -1,6 +1,8 @@
-// Reads the options, makes a puzzle, and prints or saves its page or its hints.
+// Reads the options, makes a puzzle, and prints or saves its page, its board or its hints.
 import cli
 import io
+import ./board_page
+import ./boards { Level }
 import ./hints
 import ./page
 import ./puzzles { MotifCount, QuiltSize, Recipe }
@@ -11,16 +13,20 @@ data Options {
   motifs: MotifCount?,  // how many motifs; fewer is harder, and the default grows with the quilt
   seed: u64?,  // the puzzle's number, to make the same one again; random by default
   no_answer: Bool,  // leave off the slip that shows the finished quilt
+  board: Level?,  // make a board to lay the patches on, in place of the page; needs --seed
   hints: Bool,  // write a hint for each square, in place of the page; needs --seed
   out: cli.File?,  // save the output here, and don't print it
 }
-  where not hints or seed is not none, "--hints needs --seed, to say which puzzle",
+  where board is none or not hints, "--board and --hints can't be used together",
+    board is none or seed is not none, "--board needs --seed, to say which puzzle",
+    not hints or seed is not none, "--hints needs --seed, to say which puzzle",
     not (hints and no_answer), "--hints give the answer, so they can't go with --no-answer"
 
 Options is cli.Cli {
   patches as "-p --patches N",
   motifs as "-m --motifs N",
   seed as "-s --seed N",
+  board as "--board LEVEL",
   out as "-o --out FILE"
 }
 
@@ -43,7 +49,9 @@ fn main() -> u8 {
   options = cli.read<Options>("quilt") catch e { return cli.report(e) }
   recipe = choose_recipe(options)
   outcome = puzzles.make(recipe)
-  output = if options.hints {
+  output = if options.board is some(level) {
+    board_page.svg(recipe, outcome.puzzle, level)
+  } else if options.hints {
     hints.text(recipe, outcome.puzzle)
   } else {
     page.svg(recipe, outcome.puzzle, has_answer: not options.no_answer)

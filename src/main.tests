@@ -167,18 +167,24 @@ test "hints for the largest quilt reach row D" with scenarios {
   })
 }
 
-test "hints are printed or saved, with the usual summary" with scenarios {
+test "hints and boards are printed or saved, with the usual summary" with scenarios {
+  option = each("--hints", "--board easy")
   with_tool(() => {
-    printed = run_command("--hints -s 7 -p 14")
+    printed = run_command("{option} -s 7 -p 14")
     expect printed.exit_code == 0 and printed.stderr == run_command("-s 7 -p 14").stderr
-    expect run_command("--hints -s 7 -p 14 -o old.svg") == CommandResult { stderr: printed.stderr }
+    expect run_command("{option} -s 7 -p 14 -o old.svg") == CommandResult { stderr: printed.stderr }
     expect read_file("old.svg") == printed.stdout
   })
 }
 
 test "refuses options that don't go together, and names them" with scenarios {
-  (options, at_fault) =
-    each(("--hints", "--hints --seed"), ("--hints --no-answer -s 7", "--hints --no-answer"))
+  (options, at_fault) = each(
+    ("--hints", "--hints --seed"),
+    ("--board easy", "--board --seed"),
+    ("--board medium --hints -s 7", "--board --hints"),
+    ("--board tricky -s 7", "--board"),
+    ("--hints --no-answer -s 7", "--hints --no-answer"),
+  )
 
   with_tool(() => {
     refused = run_command(options)
@@ -186,5 +192,22 @@ test "refuses options that don't go together, and names them" with scenarios {
     expect at_fault.words().all(option => refused.stderr.contains(option))
     expect run_command("{options} -o old.svg") == refused
     expect read_file("old.svg") == "old"
+  })
+}
+
+test "a board says which puzzle and level it's for, and shows that level's starters"
+    with scenarios {
+  (level, starters) = each(("easy", 3), ("medium", 1), ("hard", 0))
+  with_tool(() => {
+    printed = run_command("--board {level} -s 7").stdout
+    expect printed.contains(">Puzzle no. 7 (9 patches, 4 motifs), {level} board.")
+    expect printed.count(`class="patch"`) == starters
+    expect printed.contains("To finish without") == (level == "easy")
+  })
+}
+
+test "--no-answer changes nothing on a board" with scenarios {
+  with_tool(() => {
+    expect run_command("--board easy -s 7 --no-answer") == run_command("--board easy -s 7")
   })
 }
