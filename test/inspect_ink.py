@@ -146,12 +146,14 @@ def inspect(page, columns, rows, looks):
         assert motif == other_motif and unit == other_unit and end != other_end
 
 
-looks = {}
-for columns, rows in (3, 3), (2, 5), (3, 4), (2, 7), (3, 5), (4, 4):
-    command = [os.environ["PROGRAM"], "-p", str(columns * rows), "-m", "6", "-s", "1"]
-    inspect(xml.fromstring(subprocess.run(command, check=True, stdout=subprocess.PIPE).stdout), columns, rows, looks)
+if __name__ == "__main__":
+    looks = {}
+    for columns, rows in (3, 3), (2, 5), (3, 4), (2, 7), (3, 5), (4, 4):
+        command = [os.environ["PROGRAM"], "-p", str(columns * rows), "-m", "6", "-s", "1"]
+        page = xml.fromstring(subprocess.run(command, check=True, stdout=subprocess.PIPE).stdout)
+        inspect(page, columns, rows, looks)
 
-# Every half was seen, no two have the same picture, and each motif has a fabric of its own.
-assert set(looks) == set(itertools.product(MOTIFS, ["url(#top)", "url(#bottom)"]))
-assert len({picture for _, picture in looks.values()}) == len(looks)
-assert len({fabric for fabric, _ in looks.values()}) == len(MOTIFS)
+    # Every half was seen, no two have the same picture, and each motif has a fabric of its own.
+    assert set(looks) == set(itertools.product(MOTIFS, ["url(#top)", "url(#bottom)"]))
+    assert len({picture for _, picture in looks.values()}) == len(looks)
+    assert len({fabric for fabric, _ in looks.values()}) == len(MOTIFS)

@@ -147,11 +147,12 @@ def play(count, motifs, seed):
     return sorted(sheet.items()), f"{cut_out[0].width:.1f} mm", sorted(quilt.items())
 
 
-for count in SHAPES:
-    for motifs, printed in zip([4, 5, 6], PRINTED[count], strict=True):
-        is_slow = count > 12 and motifs == 4
-        puzzles = [play(count, motifs, seed) for seed in ([3] if is_slow else [0, 1, 2, 3, 2**64 - 1])]
-        digest = hashlib.sha256(json.dumps(puzzles).encode()).hexdigest()[:12]
-        assert digest == printed, f"the puzzles of {count} patches and {motifs} motifs have changed"
+if __name__ == "__main__":
+    for count in SHAPES:
+        for motifs, printed in zip([4, 5, 6], PRINTED[count], strict=True):
+            is_slow = count > 12 and motifs == 4
+            puzzles = [play(count, motifs, seed) for seed in ([3] if is_slow else [0, 1, 2, 3, 2**64 - 1])]
+            digest = hashlib.sha256(json.dumps(puzzles).encode()).hexdigest()[:12]
+            assert digest == printed, f"the puzzles of {count} patches and {motifs} motifs have changed"
 
-    assert run(f"-p {count} -s 0") == run(f"-p {count} -m {USUAL_MOTIFS[count]} -s 0")
+        assert run(f"-p {count} -s 0") == run(f"-p {count} -m {USUAL_MOTIFS[count]} -s 0")

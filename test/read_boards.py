@@ -1,0 +1,171 @@
+#!/usr/bin/env python3
+"""Checks the built program's hints and boards against the same puzzle's cut patches and slip.
+
+It finds the starters with a search of its own, and reads a board by where its ink lands.
+"""
+import itertools
+import xml.etree.ElementTree as xml
+
+import ink
+from inspect_ink import bounds, group_with, overlap, split_by
+from read_back import SHAPES, as_grid, partner, read_patches, run, turnings
+
+STEPS = [(-1, 0), (0, 1), (1, 0), (0, -1)]  # north, east, south, west
+
+
+def name(square):
+    return f"{'ABCD'[square[0]]}{square[1] + 1}"
+
+
+def only_match(board, loose, square):
+    """Returns what a visitor can be sure of for this square, if anything."""
+    neighbors = [board.get((square[0] + down, square[1] + across)) for down, across in STEPS]
+    wanted = [(side, partner(edges[(side + 2) % 4])) for side, edges in enumerate(neighbors) if edges]
+    if square in board or not wanted:
+        return None
+    faces = [face for face in loose if all(face[side] == half for side, half in wanted)]
+    return faces[0] if len(faces) == 1 else None
+
+
+def fill(given, cut_out, squares):
+    """Returns the board, in the order that it's laid, once no square is sure."""
+    board = dict(given)
+    loose = {face for edges in cut_out for face in turnings(edges)}
+    loose -= {face for edges in given.values() for face in turnings(edges)}
+    while sure := next(((square, face) for square in squares if (face := only_match(board, loose, square))), None):
+        board[sure[0]] = sure[1]
+        loose -= set(turnings(sure[1]))
+    return board
+
+
+def find_starters(quilt, cut_out):
+    squares = sorted(quilt)
+    for count in itertools.count():
+        for starters in itertools.combinations(squares, count):
+            board = fill({square: quilt[square] for square in starters}, cut_out, squares)
+            assert board.items() <= quilt.items(), "a sure patch isn't the slip's"
+            if board == quilt:
+                return starters, list(board)
+
+
+def words(marks):
+    """Returns each text's words, and the point that it's centered on."""
+    texts = [(mark.groups[-1].element.text, bounds([mark])) for mark in marks if is_a("text", mark)]
+    return [(text, middle(box)) for text, box in texts]
+
+
+def is_a(tag, mark):
+    return ink.tag(mark.groups[-1].element) == tag
+
+
+def middle(box):
+    return complex(box[0] + box[2], box[1] + box[3]) / 2
+
+
+def is_inside(box, outer):
+    return outer[0] <= box[0] and outer[1] <= box[1] and box[2] <= outer[2] and box[3] <= outer[3]
+
+
+def read_squares(marks, width):
+    """Returns each square's middle, by the row and column that the margins give it."""
+    middles = []
+    for mark in marks:
+        if is_a("rect", mark) and mark.style["fill"] != "none":
+            corner, _, opposite, *_ = mark.outlines[0]
+            assert abs(opposite - corner - width * (1 + 1j)) < 1e-6, "a cut patch doesn't fit its square"
+            middles.append((corner + opposite) / 2)
+
+    labels, squares = words(marks), {}
+    for at in middles:
+        [row] = [text for text, where in labels if text in "ABCD" and abs((where - at).imag) < 3]
+        [column] = [
+            text for text, where in labels
+            if text.isdigit() and abs((where - at).real) < 1 and 0 < (at - where).imag < 4 * width
+            and not any(other.isdigit() and where.imag < lower.imag < at.imag for other, lower in labels)
+        ]
+        assert squares.setdefault(("ABCD".index(row), int(column) - 1), at) == at
+    return squares
+
+
+def check_parts(marks, squares, width):
+    """Checks that the squares touch, once the parts of a long board are cut out and joined."""
+    cuts = [mark.outlines[0] for mark in marks if mark.style["stroke-dasharray"] != "none"]
+    assert len(cuts) == (2 if len(squares) == 14 else 0)
+    shift = 0
+    if cuts:
+        [(_, top_right, bottom_right, *_), (top_left, _, _, bottom_left, _)] = cuts
+        shift = top_right - top_left
+        assert abs(bottom_left + shift - bottom_right) < 1e-6
+        boxes = [(line[0].real, line[0].imag, line[2].real, line[2].imag) for line in cuts]
+        assert not overlap(*boxes)
+        for text, at in [*words(marks), *((name(square), at) for square, at in squares.items())]:
+            is_cut_out = any(is_inside((at.real, at.imag) * 2, box) for box in boxes)
+            assert is_cut_out != ("tape them together, column 4 to column 5" in text)
+        assert any("tape" in text for text, _ in words(marks))
+
+    for (row, column), at in squares.items():
+        joined = at + (shift if column >= 4 else 0)
+        assert abs(joined - squares[0, 0] - width * complex(column, row)) < 1e-6, "squares don't touch"
+
+
+def check_key(marks, motifs):
+    shown = []
+    for use, its_marks in split_by(marks, "href").items():
+        if use:
+            assert use.unit.real > 0 and use.unit.imag == 0 and not any(mark.clips for mark in its_marks)
+            [label] = [text for text, at in words(marks) if abs((at - use.origin).real) < 1]
+            assert use.element.get("href") == f"#{label}"
+            shown.append(f"#{label}")
+    assert sorted(shown) == sorted(motifs)
+
+
+def check_board(page, quilt, shown, width):
+    size = page.get("viewBox").split()[2:]
+    assert sorted(size) == ["190", "254"] and [page.get("width"), page.get("height")] == [f"{n}mm" for n in size]
+    paper, *marks = filter(ink.visible, ink.read_marks(page))
+    assert all(is_inside(bounds([mark]), bounds([paper])) for mark in marks), "something is off the page"
+
+    parts = {group and group.element.get("id"): part for group, part in split_by(marks, "id").items()}
+    assert set(parts) == {None, "board", "key"}
+    assert not any(overlap(bounds(a), bounds(b)) for a, b in itertools.combinations(parts.values(), 2))
+    check_key(parts["key"], {motif for edges in quilt.values() for motif, _ in edges})
+
+    lines = [mark for mark in parts["board"] if not group_with(mark, "class")]
+    squares = read_squares(lines, width)
+    assert set(squares) == set(quilt)
+    check_parts(lines, squares, width)
+
+    # Each square has its starter or its name, and the file has no half of any other patch.
+    patches = read_patches(page)
+    assert sum("clip-path" in element.attrib for element in page.iter()) == 4 * len(shown)
+    for square, at in squares.items():
+        drawn = [patch for patch in patches if abs(patch.middle - at) < 1e-6 and abs(patch.width - width) < 1e-6]
+        named = [text for text, where in words(lines) if abs(where - at) < width / 2]
+        assert [patch.edges for patch in drawn] + named == [quilt[square] if square in shown else name(square)]
+
+
+def check(count, motifs, seed):
+    options = f"-p {count} -m {motifs} -s {seed}"
+    label = f"no. {seed} ({count} patches, {motifs} motifs)"
+    parts = {element.get("id"): element for element in xml.fromstring(run(options)).iter()}
+    assert label in "".join(parts["cutting-sheet"].itertext())
+    cut_out, quilt = read_patches(parts["cutting-sheet"]), as_grid(read_patches(parts["answer"]))
+    starters, order = find_starters(quilt, [patch.edges for patch in cut_out])
+
+    hints = [f"Hints for puzzle {label}. Edges go clockwise from the top.\n"]
+    for square in order:
+        edges = ", ".join(f"{motif[1:]} {end}" for motif, end in quilt[square])
+        hints.append(f"{'Start' if square in starters else 'Then'} {name(square)}: {edges}\n")
+    assert run(f"{options} --hints").decode() == "".join(hints)
+
+    for level, shown in ("easy", starters), ("medium", starters[:1]), ("hard", []):
+        page = xml.fromstring(run(f"{options} --board {level}"))
+        assert f"{label}, {level} board" in "".join(page.itertext())
+        check_board(page, quilt, shown, cut_out[0].width)
+
+
+if __name__ == "__main__":
+    for count, motifs in itertools.product(SHAPES, [4, 5, 6]):
+        is_slow = count > 12 and motifs == 4
+        for seed in [3] if is_slow else [0, 2**64 - 1]:
+            check(count, motifs, seed)
