@@ -1,8 +1,8 @@
 // Decides which patches a board shows.
 import ./patches { Patch }
 import ./quilts { Length }
-import ./squares { Quilt }
-import ./starters
+import ./squares { Quilt, Square }
+import ./starters { are_the_starters }
 
 pub type Level = easy | medium | hard
 
@@ -10,7 +10,25 @@ pub type Level = easy | medium | hard
 // from the quilt, so that it can't give away another patch.
 pub data Board { level: Level, columns: Length, squares: List<Patch?> }
 
+// Whether the board has this level's starters, each as on the slip, and no other patch.
+pub spec fn shows_only(board: Board, level: Level, quilt: Quilt, given: [Square]) -> Bool {
+  board.squares.size == quilt.patches.size and every square, patch in quilt.patches {
+    is_shown = match level {
+      :easy => given.has(square)
+      :medium => given.first() == square
+      :hard => false
+    }
+
+    if is_shown { board.squares[square] == patch } else { board.squares[square] is none }
+  }
+}
+
 pub fn Board.of(quilt: Quilt, level: Level) -> Board {
+  claim result.level == level and result.columns == quilt.columns
+  claim any given: List<Square> {
+    are_the_starters(quilt, given) and shows_only(result, level, quilt, given)
+  }
+
   given = starters.find(quilt)
   count = match level {
     :easy => given.size
