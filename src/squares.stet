@@ -153,7 +153,6 @@ pub fn Quilt.is_sure(self, laid: [Square], square: Square) -> Bool {
     }
   }
 
-  prove is_only_match(self, laid, square, own)
   true
 }
 

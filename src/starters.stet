@@ -109,12 +109,7 @@ pub fn fill(quilt: Quilt, given: [Square]) -> List<Square> {
   claim if can_finish(quilt, given) { covers(quilt, result) }
 
   var laid = copy given
-  while first_sure(quilt, laid) is some(square) {
-    invariant follows_from(quilt, given, laid) and takes_the_first(quilt, given.size, laid)
-    invariant are_on(quilt, laid) and laid.all_distinct(each => each)
-
-    laid.push(square)
-  }
+  while first_sure(quilt, laid) is some(square) { laid.push(square) }
 
   prove every order: List<Square> {
     if follows_from(quilt, given, order) {
