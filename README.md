@@ -8,6 +8,7 @@ outlines too, such as twelve patches in 2 by 6, so tell your visitors the size.
 The program sews a random quilt, counts the ways that its patches can be placed and turned, and alters
 edges until only one is left. It writes one SVG page, which fits A4 or Letter paper. The scrambled
 patches are at the top, and the finished quilt is on a slip at the bottom, for the host to cut off.
+For visitors who need help, it also makes a board to lay the patches on, and hints to read out.
 
 ## Running it
 
@@ -15,8 +16,10 @@ patches are at the top, and the finished quilt is on a slip at the bottom, for t
     tmp/quilt --out puzzle.svg
     tmp/quilt --patches 16 --seed 2027 > large.svg
     tmp/quilt --patches 16 --seed 2027 --no-answer --out handout.svg
+    tmp/quilt --patches 16 --seed 2027 --board easy --out board.svg
+    tmp/quilt --patches 16 --seed 2027 --hints
 
-Open the file in a browser to print it.
+Open an SVG file in a browser to print it.
 
 | Option | What it does |
 |-|-|
@@ -24,10 +27,26 @@ Open the file in a browser to print it.
 | `-m`, `--motifs N` | 4 to 6, where fewer is harder. The default is 4 for 9 or 10 patches, 5 for 12 or 14, and 6 for 15 or 16 |
 | `-s`, `--seed N` | The puzzle's number, which is random by default. With the same patches and motifs, it makes the same page |
 | `--no-answer` | Leaves off the slip with the finished quilt |
-| `-o`, `--out FILE` | Saves the page, replacing any file of that name, and doesn't print it |
+| `--board LEVEL` | Makes an `easy`, `medium` or `hard` board in place of the page. It needs `--seed` |
+| `--hints` | Writes hints as plain text in place of the page. It needs `--seed`, and refuses `--board` and `--no-answer` |
+| `-o`, `--out FILE` | Saves the output, replacing any file of that name, and doesn't print it |
 
 Most puzzles take a blink. Sixteen patches with four motifs usually take about a second, and
-sometimes ten. The exit code is 2 for a wrong option, and 1 if the page can't be written.
+sometimes ten. The exit code is 2 for a wrong option, and 1 if the output can't be written.
+
+## Boards and hints
+
+Ask for them with the number, patches and motifs that are printed under a handout's patches.
+
+Squares are named as the slip shows the quilt, with rows A to D and columns from 1. An empty square is
+*sure* when it shares an edge with a laid patch, and just one loose patch, turned just one way, matches all
+its laid neighbors. The *starters* are the fewest squares from which filling sure ones finishes the quilt.
+
+- An easy board shows all the starters, a medium one the first in reading order, and a hard one none.
+- Print the board and the patches at actual size, or the patches won't fit the squares. For 10 or 15
+  patches, set the paper to landscape. The board for 14 comes in two parts, to cut out and tape together.
+- Hints give the starters, and then each square as it becomes sure. They face as the slip does, so on a
+  hard board a visitor may have the right quilt facing another way.
 
 ## How sure it is
 
@@ -41,6 +60,14 @@ sometimes ten. The exit code is 2 for a wrong option, and 1 if the page can't be
   turned. If it's printed in the quilt's outline (9, 12 or 16 patches), it can't be solved by turning them
   where they lie.
 - It can't be solved by moving them about while they all face the same way, upright or on its side.
+- The quilt that's laid out for boards and hints is the answer after a clockwise quarter turn, made of the
+  cut patches.
+- The test for a sure square is exact. The one patch that matches there is the answer's, facing the
+  answer's way, and the square stays sure while others are filled rightly.
+- The quilt can be finished from the starters by filling only sure squares. It can't from any smaller set,
+  in any order, and ties go to the set that's earliest in reading order.
+- Filling from the starters lists every square once: those, and then each time the first that's sure.
+- The list that a board is drawn from has its level's starters, and no other patch.
 
 **Checked on every run,** by a check that's proved to come before any page is drawn. If it failed, the
 program would stop with no page.
@@ -52,7 +79,8 @@ program would stop with no page.
   motif is whole across a gap, and no turn suits more than a quarter of the patches, rounded up. No patch
   keeps its place in reading order, with the quilt upright and not on its side as the slip shows it.
 
-The proofs stop at the list of patches and its answer. They don't reach the options, the SVG or the file.
+The proofs stop at lists of patches and squares. They don't reach the options, the SVG, the hints' words or
+the file.
 
 **Only tested:**
 - That a puzzle is always found, and passes the check.
@@ -66,6 +94,10 @@ The proofs stop at the list of patches and its answer. They don't reach the opti
 - The ink. For every size, test/inspect_ink.py works out the shapes that the SVG paints. Each half fills
   its own triangle and meets its other half, no two halves are drawn alike, and nothing shows which way is
   up, labels a patch or covers one. It uses no browser, and refuses any SVG that test/ink.py can't read.
+- That the printed hints and boards follow those lists, with squares named and patches facing as on the
+  slip, and that the cut patches fit a board's squares. For every size and count of motifs,
+  test/read_boards.py finds the starters with a search of its own, compares the hints, and measures each
+  level's board, its names and its key.
 - That a file is saved whole or not at all.
 
 Whether a heart looks like a heart was checked by eye. The scripts need Python 3.10 or later.
