@@ -1,7 +1,10 @@
 # Notes
 
 ## Open questions
-None.
+- What should `--replace` do when the puzzle already has NEW? The ticket doesn't say. Two motifs then
+  become one, which usually breaks rule 2, 3, 4 or 7, and swapping the two would break rule 10. For now
+  it's refused where it would break a rule, and done where it wouldn't. So a puzzle with all six motifs,
+  the default for 15 and 16 patches, can seldom be changed. A seventh motif would mend that.
 
 ## Rules that must always hold
 1. The patches that I cut out can be made into a quilt in which every inner edge completes a motif.
@@ -14,6 +17,9 @@ None.
 7. An easy board can be finished without a guess, and couldn't be with fewer starters.
 8. Every starter and hint is true of the one quilt that my cut patches make.
 9. A board shows no patch but its level's starters, and my cut patches fit its squares.
+10. A page, board or hint made with `--replace` shows nothing of the old motif, except its name in the
+    words that give the change.
+11. With the same options, the cutting sheet, the slip, the boards and the hints all agree on every patch.
 
 ## Other rules
 - "Exactly one quilt" means one of the size on the sheet. The patches often match in other outlines too.
@@ -39,9 +45,23 @@ None.
   Each faces as on the slip, and the file holds nothing of any other patch.
 - A board's squares touch, and each one's name can be read off it. Its page is no larger than the cutting
   sheet's, upright or sideways, so the 2 by 7 board comes in two parts, to cut out and tape together.
+  Each part has the puzzle's number inside its dashed line, clear of the squares, in the cutting sheet's
+  words. A sideways board says to print it in landscape.
 - A board gives the puzzle's number, patches, motifs and level, says what to do, and shows each of the
   puzzle's motifs whole, with its name. The easy one says how to finish without guessing.
 - Hints have a line for each square: the starters in reading order, and then each time the first square
   in reading order that's sure.
 - `--board` and `--hints` each need `--seed`, and can't be used together. `--hints` refuses `--no-answer`,
   and a board ignores it. A refusal names the options at fault.
+- `--replace OLD=NEW` draws NEW wherever the puzzle has OLD, top for top and bottom for bottom. Each patch
+  keeps its size, place and facing, and the starters and the order of the hints stay. If the puzzle has no
+  OLD, the output is just as without the option.
+- Wherever a page, board or hint gives the counts of patches and motifs, it adds the change, as in "star
+  for tulip". The summary on standard error doesn't.
+- `--replace` needs `--seed`, takes two different motifs in lower case, and can be given just once.
+- If the puzzle has both OLD and NEW, `--replace` is refused when the patches would make a second quilt,
+  two would be the same, a motif would be whole across a gap on the cutting sheet, or the starters would
+  no longer finish the quilt. The page, the boards and the hints are refused alike, with exit code 2, so
+  that every handout has its boards. The message names the motifs that the puzzle doesn't have.
+- If it has both and isn't refused, the count of motifs is still the one to ask for, though one fewer is
+  drawn. The hints keep their order, even if a square is then no longer sure at its turn.
