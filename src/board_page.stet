@@ -64,9 +64,10 @@ fn heading(recipe: Recipe, level: Level, middle: Int) -> Html {
     lines.push("<text x=\"{middle}\" y=\"{21 + 5 * at}\">{line}</text>\n")
   }
 
+  paper = if format_of(recipe.size) is :sideways { "in landscape, " } else { "" }
   """
     <text x="{middle}" y="9" font-size="7.5" fill="#841a2a">Quilt Squares That Match</text>
-    <text x="{middle}" y="15" font-size="3">Puzzle no. {recipe.label()}, {level} board. Print it at actual size.</text>
+    <text x="{middle}" y="15" font-size="3">Puzzle no. {recipe.label()}, {level} board. Print it {paper}at actual size.</text>
     {lines}
     """
 }

@@ -206,6 +206,14 @@ test "a board says which puzzle and level it's for, and shows that level's start
   })
 }
 
+test "only the sideways boards say to print them in landscape" with scenarios {
+  count = each(9, 10, 12, 14, 15, 16)
+  with_tool(() => {
+    advice = if count is 10 | 15 { "in landscape, at actual size" } else { "at actual size" }
+    expect run_command("--board hard -p {count} -m 6 -s 7").stdout.contains("Print it {advice}.<")
+  })
+}
+
 test "--no-answer changes nothing on a board" with scenarios {
   with_tool(() => {
     expect run_command("--board easy -s 7 --no-answer") == run_command("--board easy -s 7")

@@ -122,6 +122,7 @@ def check_key(marks, motifs):
 def check_board(page, quilt, shown, width):
     size = page.get("viewBox").split()[2:]
     assert sorted(size) == ["190", "254"] and [page.get("width"), page.get("height")] == [f"{n}mm" for n in size]
+    assert ("landscape" in "".join(page.itertext())) == (size == ["254", "190"])
     paper, *marks = filter(ink.visible, ink.read_marks(page))
     assert all(is_inside(bounds([mark]), bounds([paper])) for mark in marks), "something is off the page"
 
