@@ -30,6 +30,9 @@ const margin = 14
 // Room between two parts for the note on joining them, in the same units.
 const parts_gap = 24
 
+// Room below a part's squares for the puzzle's number, in the same units.
+const number_height = 12
+
 pub fn svg(recipe: Recipe, puzzle: Puzzle, level: Level) -> Text uses nothing {
   motifs = Motif.all.filter(motif => has_motif(puzzle.sheet.patches, motif))
   draw(recipe, motifs, Board.of(Quilt.of(puzzle), level))
@@ -43,7 +46,12 @@ fn draw(recipe: Recipe, motifs: [Motif], board: Board) -> Text {
     (page_width, page_height)
   }
 
-  picture = if format is :two_parts { two_parts(board) } else { part(board, 0, board.columns) }
+  picture = if format is :two_parts {
+    two_parts(board, recipe.label())
+  } else {
+    part(board, 0, board.columns)
+  }
+
   scale = page.patch_scale(board.squares.size)
   left = (F64(width) - scale * F64(picture.width)) / 2.0
   top = (F64(instructions_height + height - key_height) - scale * F64(picture.height)) / 2.0
@@ -126,20 +134,25 @@ fn draw_square(board: Board, square: Size, x: Int, y: Int) -> Html {
 
 // Draws the left part above the right one. Each is cut with its margin, except along the join,
 // where the squares have to touch.
-fn two_parts(board: Board) -> Picture {
+fn two_parts(board: Board, label: Str) -> Picture {
   join = board.columns.ceil_div(2)
   (left, right) = (part(board, 0, join), part(board, join, board.columns))
-  cut_height = left.height + 4
+  cut_height = left.height + number_height
   drawn: Html = """
-    {left.drawn}{cutting_line(-margin, left.width + margin, cut_height)}
+    {left.drawn}{number_below(left, label)}{cutting_line(-margin, left.width + margin, cut_height)}
     <text x="{left.width / 2}" y="{cut_height + 15}" font-size="8" fill="#841a2a">Cut out both parts on the dashed lines, and tape them together, column {join} to column {join + 1}.</text>
     <g transform="translate(0 {cut_height + parts_gap})">
-    {right.drawn}{cutting_line(0, right.width + margin, cut_height)}
+    {right.drawn}{number_below(right, label)}{cutting_line(0, right.width + margin, cut_height)}
     </g>
 
     """
 
   Picture { width: left.width, height: 2 * cut_height + parts_gap, drawn }
+}
+
+// The heading is cut away, so each part has to say which puzzle it's for.
+fn number_below(picture: Picture, label: Str) -> Html {
+  "<text x=\"{picture.width / 2}\" y=\"{picture.height + 8}\" font-size=\"6.5\">Puzzle no. {label}</text>\n"
 }
 
 fn cutting_line(left: Int, width: Int, height: Int) -> Html {

@@ -214,6 +214,13 @@ test "only the sideways boards say to print them in landscape" with scenarios {
   })
 }
 
+test "both parts of the long board say which puzzle they're for" with scenarios {
+  with_tool(() => {
+    printed = run_command("--board hard -p 14 -s 7").stdout
+    expect printed.count(">Puzzle no. 7 (14 patches, 5 motifs)<") == 2
+  })
+}
+
 test "--no-answer changes nothing on a board" with scenarios {
   with_tool(() => {
     expect run_command("--board easy -s 7 --no-answer") == run_command("--board easy -s 7")

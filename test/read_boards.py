@@ -108,6 +108,17 @@ def check_parts(marks, squares, width):
         assert abs(joined - squares[0, 0] - width * complex(column, row)) < 1e-6, "squares don't touch"
 
 
+def check_numbers(marks, label):
+    """Checks that each part to cut out has the puzzle's number, whole and clear of all else."""
+    cuts = [mark for mark in marks if mark.style["stroke-dasharray"] != "none"]
+    numbers = [mark for mark in marks if mark.groups[-1].element.text == f"Puzzle {label}"]
+    others = [mark for mark in marks if mark not in cuts + numbers]
+    for cut, number in zip(cuts, numbers, strict=True):
+        corner, _, opposite, *_ = cut.outlines[0]
+        assert is_inside(bounds([number]), (corner.real, corner.imag, opposite.real, opposite.imag))
+        assert not any(overlap(bounds([number]), bounds([mark])) for mark in others)
+
+
 def check_key(marks, motifs):
     shown = []
     for use, its_marks in split_by(marks, "href").items():
@@ -119,7 +130,7 @@ def check_key(marks, motifs):
     assert sorted(shown) == sorted(motifs)
 
 
-def check_board(page, quilt, shown, width):
+def check_board(page, label, quilt, shown, width):
     size = page.get("viewBox").split()[2:]
     assert sorted(size) == ["190", "254"] and [page.get("width"), page.get("height")] == [f"{n}mm" for n in size]
     assert ("landscape" in "".join(page.itertext())) == (size == ["254", "190"])
@@ -135,6 +146,7 @@ def check_board(page, quilt, shown, width):
     squares = read_squares(lines, width)
     assert set(squares) == set(quilt)
     check_parts(lines, squares, width)
+    check_numbers(lines, label)
 
     # Each square has its starter or its name, and the file has no half of any other patch.
     patches = read_patches(page)
@@ -162,7 +174,7 @@ def check(count, motifs, seed):
     for level, shown in ("easy", starters), ("medium", starters[:1]), ("hard", []):
         page = xml.fromstring(run(f"{options} --board {level}"))
         assert f"{label}, {level} board" in "".join(page.itertext())
-        check_board(page, quilt, shown, cut_out[0].width)
+        check_board(page, label, quilt, shown, cut_out[0].width)
 
 
 if __name__ == "__main__":
