@@ -51,6 +51,22 @@ pub fn Patch.turned(self, turns: Turns) -> Patch {
   }
 }
 
+// One motif that's drawn in place of another.
+pub data Replacement { old_motif: Motif, new_motif: Motif }
+
+pub fn Half.replaced(self, replacement: Replacement) -> Half {
+  if @motif == replacement.old_motif { Half { ..self, motif: replacement.new_motif } } else { self }
+}
+
+pub fn Patch.replaced(self, replacement: Replacement) -> Patch {
+  Patch {
+    north: @north.replaced(replacement),
+    east: @east.replaced(replacement),
+    south: @south.replaced(replacement),
+    west: @west.replaced(replacement),
+  }
+}
+
 // Whether no patch can be turned to look like another.
 pub fn are_all_different(patches: [Patch]) -> Bool {
   claim result == every a in 0..patches.size, b in 0..patches.size, turns in 0..4 {

@@ -3,7 +3,7 @@
 import random
 import ./cutting { Sheet }
 import ./designer
-import ./patches { Motif, Side, Turns, are_all_different, has_motif }
+import ./patches { Motif, Replacement, Side, Turns, are_all_different, has_motif }
 import ./quilts { Layout, Shape, is_a_turning, is_ever_whole, is_finished }
 import ./solver
 
@@ -157,6 +157,13 @@ fn Puzzle.of(shape: Shape, motif_count: Int, take sheet: Sheet) -> Puzzle? {
 
   if Motif.all.count(motif => has_motif(sheet.patches, motif)) != motif_count { return none }
   Puzzle { shape, sheet }
+}
+
+// Returns none if the patches would break a rule, as they may if they already have the new motif.
+pub fn Puzzle.replaced(self, replacement: Replacement) -> Puzzle? {
+  patches = @sheet.patches.map(patch => patch.replaced(replacement))
+  motif_count = Motif.all.count(motif => has_motif(patches, motif))
+  Puzzle.of(@shape, motif_count, Sheet { patches, answer: @sheet.answer })
 }
 
 pub data Outcome {

@@ -1,5 +1,5 @@
 // The squares of a board, and when a visitor can be sure of the patch that goes on one.
-import ./patches { Half, Patch }
+import ./patches { Half, Patch, Replacement }
 import ./puzzles { Puzzle }
 import ./quilts { Length, Placement, are_whole, cell_on_its_side, shown, touch }
 
@@ -34,6 +34,10 @@ pub fn Quilt.of(puzzle: Puzzle) -> Quilt {
   })
 
   Quilt { columns: shape.rows, patches }
+}
+
+pub fn Quilt.replaced(self, replacement: Replacement) -> Quilt {
+  Quilt { columns: @columns, patches: @patches.map(patch => patch.replaced(replacement)) }
 }
 
 pub fn row_name(row: Size) -> Char { Char(u8('A' + row)) }

@@ -1,0 +1,65 @@
+import ./patches { Motif }
+import ./puzzles { MotifCount, QuiltSize }
+import ./samples { patch_list }
+
+fn replaced(recipe: Recipe, old_motif: Motif, new_motif: Motif) -> Edition? {
+  Edition.replacing(recipe, puzzles.make(recipe).puzzle, Replacement { old_motif, new_motif })
+}
+
+// It has no heart and no star.
+const seven = Recipe { size: :nine, motifs: 4, seed: 7 }
+
+test "each patch keeps its place and facing, with top for top and bottom for bottom" {
+  edition = replaced(seven, :tulip, :star) else panic("it has no star")
+  expect edition.puzzle.sheet.patches == patch_list("bCCD bFcd cBbF dFFf dCdb cfBD DcCB fbbd ffBd")
+  expect edition.puzzle.sheet.answer == edition.original.sheet.answer
+}
+
+test "replacing a motif that the puzzle doesn't have changes nothing" {
+  expect replaced(seven, :heart, each(Motif.star, Motif.boat))
+    == Edition.plain(seven, puzzles.make(seven).puzzle)
+}
+
+test "a motif that the puzzle doesn't have can replace any that it has" (
+  seed: u16,
+  has_five: Bool,
+) {
+  recipe = Recipe { size: :nine, motifs: if has_five { 5 } else { 4 }, seed }
+  original = puzzles.make(recipe).puzzle
+  used = Motif.all.filter(motif => has_motif(original.sheet.patches, motif))
+  for old_motif in used {
+    for new_motif in Motif.all.filter(motif => not used.has(motif)) {
+      edition = Edition.replacing(recipe, original, Replacement { old_motif, new_motif })
+        else panic("refused")
+      expect not has_motif(edition.puzzle.sheet.patches, old_motif)
+      expect edition.puzzle.replaced(Replacement { old_motif: new_motif, new_motif: old_motif })
+        == original
+    }
+  }
+}
+
+fn with_all_six(seed: u64) -> Recipe { Recipe { size: :nine, motifs: 6, seed } }
+
+test "two motifs can become one where that spoils nothing" {
+  edition = replaced(with_all_six(0), :tulip, :star) else panic("it spoils nothing")
+  expect Motif.all.filter(motif => not has_motif(edition.puzzle.sheet.patches, motif)) == [:tulip]
+}
+
+test "but not if there would be a second quilt" {
+  expect replaced(with_all_six(2), :tulip, :star) is none
+}
+
+test "nor if two patches would be the same" {
+  expect replaced(with_all_six(7), :heart, :star) is none
+}
+
+test "nor if a motif would be whole across a gap on the cutting sheet" {
+  expect replaced(with_all_six(0), :heart, :tree) is none
+}
+
+test "nor if the starters would no longer finish the one quilt" {
+  (recipe, replacement) = (with_all_six(0), Replacement { old_motif: :boat, new_motif: :house })
+  original = puzzles.make(recipe).puzzle
+  expect original.replaced(replacement) is not none
+  expect Edition.replacing(recipe, original, replacement) is none
+}
