@@ -3,9 +3,10 @@
 import markup
 import ./boards { Board, Level }
 import ./drawing { patch_units }
+import ./editions { Edition }
 import ./page { page_height, page_width, rounded }
 import ./patches { Motif, has_motif }
-import ./puzzles { Puzzle, QuiltSize, Recipe }
+import ./puzzles { QuiltSize, Recipe }
 import ./squares { Quilt }
 
 type Format = upright | sideways | two_parts
@@ -33,12 +34,12 @@ const parts_gap = 24
 // Room below a part's squares for the puzzle's number, in the same units.
 const number_height = 12
 
-pub fn svg(recipe: Recipe, puzzle: Puzzle, level: Level) -> Text uses nothing {
-  motifs = Motif.all.filter(motif => has_motif(puzzle.sheet.patches, motif))
-  draw(recipe, motifs, Board.of(Quilt.of(puzzle), level))
+pub fn svg(edition: Edition, level: Level) -> Text uses nothing {
+  motifs = Motif.all.filter(motif => has_motif(edition.puzzle.sheet.patches, motif))
+  draw(edition.recipe, edition.label(), motifs, Board.of(Quilt.of(edition.puzzle), level))
 }
 
-fn draw(recipe: Recipe, motifs: [Motif], board: Board) -> Text {
+fn draw(recipe: Recipe, label: Str, motifs: [Motif], board: Board) -> Text {
   format = format_of(recipe.size)
   (width, height) = if format is :sideways {
     (page_height, page_width)
@@ -47,7 +48,7 @@ fn draw(recipe: Recipe, motifs: [Motif], board: Board) -> Text {
   }
 
   picture = if format is :two_parts {
-    two_parts(board, recipe.label())
+    two_parts(board, label)
   } else {
     part(board, 0, board.columns)
   }
@@ -57,7 +58,7 @@ fn draw(recipe: Recipe, motifs: [Motif], board: Board) -> Text {
   top = (F64(instructions_height + height - key_height) - scale * F64(picture.height)) / 2.0
   content: Html = """
     <g text-anchor="middle">
-    {heading(recipe, board.level, width / 2)}<g id="board" transform="translate({rounded(left)} {rounded(top)}) scale({scale})" font-size="10" stroke-width="0.5">
+    {heading(label, format, board.level, width / 2)}<g id="board" transform="translate({rounded(left)} {rounded(top)}) scale({scale})" font-size="10" stroke-width="0.5">
     {picture.drawn}</g>
     {key(motifs, width / 2, height - key_height)}</g>
 
@@ -66,16 +67,16 @@ fn draw(recipe: Recipe, motifs: [Motif], board: Board) -> Text {
   page.document(recipe, width, height, content)
 }
 
-fn heading(recipe: Recipe, level: Level, middle: Int) -> Html {
+fn heading(label: Str, format: Format, level: Level, middle: Int) -> Html {
   var lines = List<Html>()
   for at, line in instructions(level) {
     lines.push("<text x=\"{middle}\" y=\"{21 + 5 * at}\">{line}</text>\n")
   }
 
-  paper = if format_of(recipe.size) is :sideways { "in landscape, " } else { "" }
+  paper = if format is :sideways { "in landscape, " } else { "" }
   """
     <text x="{middle}" y="9" font-size="7.5" fill="#841a2a">Quilt Squares That Match</text>
-    <text x="{middle}" y="15" font-size="3">Puzzle no. {recipe.label()}, {level} board. Print it {paper}at actual size.</text>
+    <text x="{middle}" y="15" font-size="3">Puzzle no. {label}, {level} board. Print it {paper}at actual size.</text>
     {lines}
     """
 }

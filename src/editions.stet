@@ -27,3 +27,12 @@ pub fn Edition.replacing(recipe: Recipe, original: Puzzle, replacement: Replacem
   if starters.find(quilt.replaced(replacement)) != starters.find(quilt) { return none }
   Edition { recipe, original, replacement, puzzle: try original.replaced(replacement) }
 }
+
+// Returns the puzzle's number, with all else that a host needs to ask for the same edition again.
+pub fn Edition.label(self) -> Text { "{@recipe.seed} ({@counts()})" }
+
+pub fn Edition.counts(self) -> Text {
+  counts = "{@recipe.size.shape.cells()} patches, {@recipe.motifs} motifs"
+  change = @replacement else return counts
+  "{counts}, {change.new_motif} for {change.old_motif}"
+}

@@ -63,3 +63,10 @@ test "nor if the starters would no longer finish the one quilt" {
   expect original.replaced(replacement) is not none
   expect Edition.replacing(recipe, original, replacement) is none
 }
+
+test "the label gives the change, after the counts to ask for" {
+  expect replaced(seven, :tulip, :star)?.label() == "7 (9 patches, 4 motifs, star for tulip)"
+  expect replaced(seven, :heart, :star)?.label() == "7 (9 patches, 4 motifs)"
+  expect replaced(with_all_six(0), :tulip, :star)?.label()
+    == "0 (9 patches, 6 motifs, star for tulip)"
+}

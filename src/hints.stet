@@ -1,14 +1,17 @@
 // Writes the hints that a host reads out, one for each square.
+import ./editions { Edition }
 import ./patches { Patch, Side }
-import ./puzzles { Puzzle, Recipe }
 import ./squares { Quilt }
 import ./starters
 
-pub fn text(recipe: Recipe, puzzle: Puzzle) -> Text uses nothing {
-  quilt = Quilt.of(puzzle)
-  given = starters.find(quilt)
-  var lines = "Hints for puzzle no. {recipe.label()}. Edges go clockwise from the top.\n"
-  for at, square in starters.fill(quilt, given) {
+pub fn text(edition: Edition) -> Text uses nothing {
+  quilt = Quilt.of(edition.puzzle)
+
+  // The hints keep the original's order, even if making two motifs one would change it.
+  original = Quilt.of(edition.original)
+  given = starters.find(original)
+  var lines = "Hints for puzzle no. {edition.label()}. Edges go clockwise from the top.\n"
+  for at, square in starters.fill(original, given) {
     word = if at < given.size { "Start" } else { "Then" }
     lines.add("{word} {squares.name(quilt.columns, square)}: {edges(quilt.patches[square])}\n")
   }

@@ -3,6 +3,7 @@ import cli
 import io
 import ./board_page
 import ./boards { Level }
+import ./editions { Edition }
 import ./hints
 import ./page
 import ./puzzles { MotifCount, QuiltSize, Recipe }
@@ -49,12 +50,13 @@ fn main() -> u8 {
   options = cli.read<Options>("quilt") catch e { return cli.report(e) }
   recipe = choose_recipe(options)
   outcome = puzzles.make(recipe)
+  edition = Edition.plain(recipe, outcome.puzzle)
   output = if options.board is some(level) {
-    board_page.svg(recipe, outcome.puzzle, level)
+    board_page.svg(edition, level)
   } else if options.hints {
-    hints.text(recipe, outcome.puzzle)
+    hints.text(edition)
   } else {
-    page.svg(recipe, outcome.puzzle, has_answer: not options.no_answer)
+    page.svg(edition, has_answer: not options.no_answer)
   }
 
   io.save_or_print(options.out?.path(), add => add(output)) catch e {

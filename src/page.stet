@@ -2,6 +2,7 @@
 import markup
 import ./cutting
 import ./drawing { patch_units }
+import ./editions { Edition }
 import ./puzzles { Puzzle, Recipe }
 
 data Area { left: F64, top: F64, width: F64, height: F64 }
@@ -19,9 +20,9 @@ const cutting_gap = 6
 // The width of the finished quilt's border, in the same units.
 const binding = 12
 
-pub fn svg(recipe: Recipe, puzzle: Puzzle, has_answer: Bool) -> Text uses nothing {
-  slip: Html = if has_answer { answer_slip(recipe, puzzle) } else { "" }
-  document(recipe, page_width, page_height, "{cutting_sheet(recipe, puzzle)}{slip}")
+pub fn svg(edition: Edition, has_answer: Bool) -> Text uses nothing {
+  slip: Html = if has_answer { answer_slip(edition) } else { "" }
+  document(edition.recipe, page_width, page_height, "{cutting_sheet(edition)}{slip}")
 }
 
 // Returns a whole SVG file, with this on white paper.
@@ -37,7 +38,8 @@ pub fn document(recipe: Recipe, width: Int, height: Int, content: Html) -> Text 
   page.xml()
 }
 
-fn cutting_sheet(recipe: Recipe, puzzle: Puzzle) -> Html {
+fn cutting_sheet(edition: Edition) -> Html {
+  puzzle = edition.puzzle
   patches = puzzle.sheet.patches
   columns = cutting.columns(patches.size)
   (width, height) = grid_size(patches.size)
@@ -46,7 +48,7 @@ fn cutting_sheet(recipe: Recipe, puzzle: Puzzle) -> Html {
     <text x="95" y="9" font-size="7.5" fill="#841a2a">Quilt Squares That Match</text>
     <text x="95" y="16.5">Cut out the {patches.size} patches. Move and turn them to make a {puzzle.shape.columns} by {puzzle.shape.rows} quilt, so that wherever</text>
     <text x="95" y="21.5">two patches meet, a top and a bottom make a whole picture. There is just one such quilt.</text>
-    {centered(patches_area, width, height, drawing.grid(patches, columns, cutting_gap))}<text x="95" y="199.5" font-size="2.6">Puzzle no. {recipe.label()}</text>
+    {centered(patches_area, width, height, drawing.grid(patches, columns, cutting_gap))}<text x="95" y="199.5" font-size="2.6">Puzzle no. {edition.label()}</text>
     </g>
 
     """
@@ -65,7 +67,7 @@ pub fn patch_scale(count: Size) -> F64 {
   rounded(scale_to_fit(patches_area, width, height))
 }
 
-fn answer_slip(recipe: Recipe, puzzle: Puzzle) -> Html {
+fn answer_slip(edition: Edition) -> Html {
   """
     <g id="answer">
     <path d="M0 202.5H{page_width}" stroke="#3d3229" stroke-width="0.3" stroke-dasharray="2.5 1.5"/>
@@ -73,9 +75,9 @@ fn answer_slip(recipe: Recipe, puzzle: Puzzle) -> Html {
     <text x="5" y="224">Before you hand the puzzle around, cut</text>
     <text x="5" y="229">this slip off along the dashed line.</text>
     <text x="5" y="234">The whole quilt may face any way.</text>
-    <text x="5" y="242" font-size="2.6">Puzzle no. {recipe.seed}</text>
-    <text x="5" y="246" font-size="2.6">{puzzle.shape.cells()} patches, {recipe.motifs} motifs</text>
-    {finished_quilt(puzzle)}</g>
+    <text x="5" y="242" font-size="2.6">Puzzle no. {edition.recipe.seed}</text>
+    <text x="5" y="246" font-size="2.6">{edition.counts()}</text>
+    {finished_quilt(edition.puzzle)}</g>
 
     """
 }

@@ -26,9 +26,6 @@ pub type MotifCount = Int where 4 <= it <= 6
 
 pub data Recipe { size: QuiltSize, motifs: MotifCount, seed: u64 }
 
-// Returns the puzzle's number, with all else that a host needs to ask for the same puzzle again.
-pub fn Recipe.label(self) -> Text { "{@seed} ({@size.shape.cells()} patches, {@motifs} motifs)" }
-
 pub type Puzzle { pub readonly shape: Shape, pub readonly sheet: Sheet }
   // The printed patches make a quilt, and the answer is that quilt.
   claim @sheet.patches.size == @shape.cells()
