@@ -22,6 +22,9 @@ table format_of(size: QuiltSize) -> Format {
 const instructions_height = 38
 const key_height = 24
 
+// Fonts differ, so this is a generous width for an average letter, as a share of the font's size.
+const letter_width = 0.6
+
 // The width of each motif's place in the key.
 const key_step = 26
 
@@ -74,9 +77,13 @@ fn heading(label: Str, format: Format, level: Level, middle: Int) -> Html {
   }
 
   paper = if format is :sideways { "in landscape, " } else { "" }
+  about = "Puzzle no. {label}, {level} board. Print it {paper}at actual size."
+
+  // With a long number and a replaced motif, this line would run off the page at its usual size.
+  font_size = min(3.0, rounded(F64(2 * middle - 6) / (letter_width * F64(about.size))))
   """
     <text x="{middle}" y="9" font-size="7.5" fill="#841a2a">Quilt Squares That Match</text>
-    <text x="{middle}" y="15" font-size="3">Puzzle no. {label}, {level} board. Print it {paper}at actual size.</text>
+    <text x="{middle}" y="15" font-size="{font_size}">{about}</text>
     {lines}
     """
 }

@@ -6,7 +6,8 @@ import ./boards { Level }
 import ./editions { Edition }
 import ./hints
 import ./page
-import ./puzzles { MotifCount, QuiltSize, Recipe }
+import ./patches { Motif, Replacement, has_motif }
+import ./puzzles { MotifCount, Puzzle, QuiltSize, Recipe }
 
 // Makes an edge-matching puzzle with exactly one solution, as an SVG page to print and cut out.
 data Options {
@@ -16,23 +17,40 @@ data Options {
   no_answer: Bool,  // leave off the slip that shows the finished quilt
   board: Level?,  // make a board to lay the patches on, in place of the page; needs --seed
   hints: Bool,  // write a hint for each square, in place of the page; needs --seed
+  replace: Replacement?,  // draw one motif in place of another, as in tulip=star; needs --seed
   out: cli.File?,  // save the output here, and don't print it
 }
   where board is none or not hints, "--board and --hints can't be used together",
     board is none or seed is not none, "--board needs --seed, to say which puzzle",
     not hints or seed is not none, "--hints needs --seed, to say which puzzle",
-    not (hints and no_answer), "--hints give the answer, so they can't go with --no-answer"
+    not (hints and no_answer), "--hints give the answer, so they can't go with --no-answer",
+    replace is none or seed is not none, "--replace needs --seed, to say which puzzle",
+    replace is none or replace?.old_motif != replace?.new_motif,
+    "--replace needs two different motifs"
 
 Options is cli.Cli {
   patches as "-p --patches N",
   motifs as "-m --motifs N",
   seed as "-s --seed N",
   board as "--board LEVEL",
+  replace as "--replace OLD=NEW",
   out as "-o --out FILE"
 }
 
 type PatchCount = Int
   where QuiltSize.of_count(it) is not none, "must be 9, 10, 12, 14, 15 or 16, to make a rectangle"
+
+fn read_options() -> Options {
+  options = cli.read<Options>("quilt")
+
+  // cli keeps the last value of a repeated option. A List would show each, but then the help would
+  // say that it can be repeated.
+  if Env.args().count(arg => arg == "--replace" or arg.starts_with("--replace=")) > 1 {
+    fail cli.invalid("quilt", "--replace can be given just once")
+  }
+
+  options
+}
 
 // A seed that's picked for the user is short enough to copy from the page.
 const picked_seeds = 1_000_000
@@ -47,10 +65,16 @@ fn choose_recipe(options: Options) -> Recipe {
 }
 
 fn main() -> u8 {
-  options = cli.read<Options>("quilt") catch e { return cli.report(e) }
+  options = read_options() catch e { return cli.report(e) }
   recipe = choose_recipe(options)
   outcome = puzzles.make(recipe)
-  edition = Edition.plain(recipe, outcome.puzzle)
+  edition = if options.replace is some(replacement) {
+    Edition.replacing(recipe, outcome.puzzle, replacement)
+      else return cli.report(refusal(outcome.puzzle, replacement))
+  } else {
+    Edition.plain(recipe, outcome.puzzle)
+  }
+
   output = if options.board is some(level) {
     board_page.svg(edition, level)
   } else if options.hints {
@@ -65,6 +89,17 @@ fn main() -> u8 {
 
   io.print_error(summary(recipe, outcome))
   0
+}
+
+fn refusal(puzzle: Puzzle, replacement: Replacement) -> cli.Error {
+  Replacement { old_motif, new_motif } = replacement
+  var message: LogLine = "--replace {old_motif}={new_motif} would spoil this puzzle"
+  message.add(", which already has the {new_motif}")
+  for at, motif in Motif.all.filter(motif => not has_motif(puzzle.sheet.patches, motif)) {
+    message.add(if at == 0 { ". Try {motif}" } else { " or {motif}" })
+  }
+
+  cli.invalid("quilt", message)
 }
 
 fn summary(recipe: Recipe, outcome: puzzles.Outcome) -> Text {

@@ -184,6 +184,9 @@ test "refuses options that don't go together, and names them" with scenarios {
     ("--board medium --hints -s 7", "--board --hints"),
     ("--board tricky -s 7", "--board"),
     ("--hints --no-answer -s 7", "--hints --no-answer"),
+    ("--replace tulip=star", "--replace --seed"),
+    ("-s 7 --replace tulip=star --replace boat=heart", "--replace once"),
+    ("-s 7 --replace=tulip=star --replace=tulip=star", "--replace once"),
   )
 
   with_tool(() => {
@@ -224,5 +227,115 @@ test "both parts of the long board say which puzzle they're for" with scenarios 
 test "--no-answer changes nothing on a board" with scenarios {
   with_tool(() => {
     expect run_command("--board easy -s 7 --no-answer") == run_command("--board easy -s 7")
+  })
+}
+
+test "hints name the new motif, and give the change" with scenarios {
+  with_tool(() => {
+    expect run_command("--hints -s 7 --replace tulip=star").stdout == """
+      Hints for puzzle no. 7 (9 patches, 4 motifs, star for tulip). Edges go clockwise from the top.
+      Start A1: house bottom, boat top, tree bottom, star bottom
+      Start A3: boat bottom, house bottom, house bottom, star bottom
+      Start C3: boat bottom, star bottom, boat top, boat top
+      Then A2: house top, star top, tree bottom, boat bottom
+      Then B3: house top, house bottom, boat top, tree bottom
+      Then B2: tree top, tree top, star top, house bottom
+      Then B1: tree top, house top, star top, tree bottom
+      Then C2: star bottom, boat bottom, boat bottom, house top
+      Then C1: star bottom, house bottom, star bottom, tree top
+
+      """
+
+    expect run_command("--hints -p 12 -s 23 --replace heart=boat").stdout == """
+      Hints for puzzle no. 23 (12 patches, 5 motifs, boat for heart). Edges go clockwise from the top.
+      Start A1: boat top, boat bottom, house bottom, house bottom
+      Start A3: house bottom, boat top, tree top, star bottom
+      Start B1: house top, tree bottom, house top, tulip top
+      Then A2: tree top, star top, house top, boat top
+      Then B2: house bottom, boat top, star top, tree top
+      Then B3: tree bottom, star bottom, tulip bottom, boat bottom
+      Then C1: house bottom, tree bottom, tree top, tulip bottom
+      Then C2: star bottom, boat top, star top, tree top
+      Then C3: tulip top, tree top, star top, boat bottom
+      Then B4: tulip bottom, tulip bottom, tulip bottom, star top
+      Then A4: boat bottom, tulip bottom, tulip top, boat bottom
+      Then C4: tulip top, star bottom, tulip top, tree bottom
+
+      """
+  })
+}
+
+fn any_output() -> Str {
+  each("", "--no-answer", "--hints", "--board easy", "--board medium", "--board hard")
+}
+
+test "replacing a motif that the puzzle doesn't have changes no output" with scenarios {
+  options = "{any_output()} -s 7"
+  with_tool(() => {
+    expect run_command("{options} --replace heart={each("star", "boat")}") == run_command(options)
+  })
+}
+
+test "the sheet and the slip both give the change, and neither draws the old motif" with scenarios {
+  with_tool(() => {
+    printed = run_command("-s 7 --replace tulip=star").stdout
+    expect printed.contains(">Puzzle no. 7 (9 patches, 4 motifs, star for tulip)<")
+    expect printed.contains(">9 patches, 4 motifs, star for tulip<")
+    expect printed.contains("#star") and not printed.contains("#tulip")
+  })
+}
+
+test "output with a replaced motif is saved, with the usual summary" with scenarios {
+  (options, change) = each(("-s 7", "boat=heart"), ("--board easy -p 14 -s 7", "tulip=heart"))
+  with_tool(() => {
+    expect run_command("{options} --replace {change} -o old.svg")
+      == CommandResult { stderr: run_command(options).stderr }
+    expect read_file("old.svg") == run_command("{options} --replace {change}").stdout
+  })
+}
+
+test "refuses a replacement that isn't two different motifs" with scenarios {
+  value = each(
+    "tulip=whale",
+    "whale=star",
+    "star=star",
+    "heart=heart",
+    "Tulip=star",
+    "tulip",
+    "tulip=",
+    "=star",
+    "tulip=star=boat",
+  )
+  with_tool(() => {
+    refused = run_command("-s 7 --replace {value}")
+    expect refused.exit_code == 2 and refused.stdout == "" and refused.stderr.contains("--replace")
+  })
+}
+
+test "refuses a replacement that would spoil the puzzle, and names the motifs that wouldn't"
+    with scenarios {
+  options = "{any_output()} -s 7 --replace tulip=boat"
+  with_tool(() => {
+    refused = run_command(options)
+    expect refused.exit_code == 2 and refused.stdout == ""
+    expect refused.stderr.contains(
+      "--replace tulip=boat would spoil this puzzle, which already has the boat. Try heart or star"
+    )
+    expect run_command("{options} -o old.svg") == refused
+    expect read_file("old.svg") == "old"
+  })
+}
+
+test "hints keep their order when two motifs become one" with scenarios {
+  with_tool(() => {
+    (_, usual) = run_command("--hints -m 6 -s 0").stdout.cut('\n')
+    (_, changed) = run_command("--hints -m 6 -s 0 --replace house=star").stdout.cut('\n')
+    expect changed is some(lines) and usual?.replace("house", "star") == lines
+  })
+}
+
+test "any other option can be repeated, and its last value counts" with scenarios {
+  with_tool(() => {
+    expect run_command("-s 1 --replace=tulip=star -s 7") == run_command("-s 7 --replace tulip=star")
   })
 }

@@ -54,6 +54,23 @@ pub fn Patch.turned(self, turns: Turns) -> Patch {
 // One motif that's drawn in place of another.
 pub data Replacement { old_motif: Motif, new_motif: Motif }
 
+// It's written as OLD=NEW, such as tulip=star.
+pub Replacement is Shown {
+  fn text(self) -> Text { "{@old_motif}={@new_motif}" }
+}
+
+pub Replacement is FromText {
+  misfit = "must be OLD=NEW, where each is heart, house, tree, star, tulip or boat"
+
+  fn read(text: Str) -> Replacement? {
+    (old_name, new_name) = text.cut('=')
+    Replacement {
+      old_motif: try Motif.from_name(old_name),
+      new_motif: try Motif.from_name(try new_name),
+    }
+  }
+}
+
 pub fn Half.replaced(self, replacement: Replacement) -> Half {
   if @motif == replacement.old_motif { Half { ..self, motif: replacement.new_motif } } else { self }
 }
