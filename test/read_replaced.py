@@ -1,0 +1,116 @@
+#!/usr/bin/env python3
+"""Checks the built program's output with --replace against the same puzzle's without it.
+
+It works out for itself which replacements would spoil a puzzle, and so have to be refused.
+"""
+import itertools
+import os
+import subprocess
+import xml.etree.ElementTree as xml
+from collections import Counter
+
+import ink
+from inspect_ink import MOTIFS, inspect
+from read_back import SHAPES, as_grid, count_layouts, identity, read_patches, run, seams
+from read_boards import check_board, fill, find_starters
+
+OUTPUTS = ["", "--no-answer", "--hints", "--board easy", "--board medium", "--board hard"]
+
+
+def read_page(options):
+    """Returns a page, its patches to cut out, and those on its slip."""
+    page = xml.fromstring(run(options))
+    parts = {element.get("id"): element for element in page.iter()}
+    return page, read_patches(parts["cutting-sheet"]), read_patches(parts["answer"]) if "answer" in parts else []
+
+
+def replaced(patches, old, new):
+    return [
+        patch._replace(edges=tuple((f"#{new}" if motif == f"#{old}" else motif, end) for motif, end in patch.edges))
+        for patch in patches
+    ]
+
+
+def motifs_of(patches):
+    return sorted({motif[1:] for patch in patches for motif, _ in patch.edges})
+
+
+def first_fault(cut_out, quilt, starters):
+    patches = [patch.edges for patch in cut_out]
+    columns, rows = SHAPES[len(patches)]
+    if len(set(map(identity, patches))) < len(patches):
+        return "twins"
+    if any(is_whole for _, is_whole in seams(as_grid(cut_out))):
+        return "a match on the sheet"
+    if fill({square: quilt[square] for square in starters}, patches, sorted(quilt)) != quilt:
+        return "a guess"
+    if count_layouts(patches, columns) != (4 if columns == rows else 2):
+        return "a second quilt"
+    return None
+
+
+def check_nothing_shows(page, old, change):
+    assert not any(group.element.get("id") == old for mark in ink.read_marks(page) for group in mark.groups[1:])
+    assert old not in "".join(page.itertext()).replace(change, "")
+
+
+def check(count, motifs, seed, choose):
+    """Checks each (old, new) that `choose` makes of the puzzle's motifs. Returns their faults."""
+    usual = f"-p {count} -m {motifs} -s {seed}"
+    _, usual_cut_out, usual_slip = read_page(usual)
+    starters, _ = find_starters(as_grid(usual_slip), [patch.edges for patch in usual_cut_out])
+    _, usual_hints = run(f"{usual} --hints").decode().split("\n", 1)
+
+    faults = []
+    for old, new in choose(motifs_of(usual_cut_out)):
+        options = f"{usual} --replace {old}={new}"
+        cut_out, slip = replaced(usual_cut_out, old, new), replaced(usual_slip, old, new)
+        faults.append(first_fault(cut_out, as_grid(slip), starters))
+        if faults[-1]:
+            for output in OUTPUTS:
+                refused = subprocess.run([os.environ["PROGRAM"], *f"{options} {output}".split()], capture_output=True)
+                assert (refused.returncode, refused.stdout) == (2, b"") and b"--replace" in refused.stderr
+            continue
+
+        change = f"{new} for {old}"
+        counts = f"{count} patches, {motifs} motifs, {change}"
+        label = f"no. {seed} ({counts})"
+        for output, its_slip in ("", slip), ("--no-answer", []):
+            page, *patches = read_page(f"{options} {output}")
+            assert patches == [cut_out, its_slip]
+            assert f"Puzzle {label}" in page.itertext() and (counts in page.itertext()) == bool(its_slip)
+            check_nothing_shows(page, old, change)
+            if its_slip:
+                inspect(page, *SHAPES[count], {})
+
+        hints = f"Hints for puzzle {label}. Edges go clockwise from the top.\n{usual_hints.replace(old, new)}"
+        assert run(f"{options} --hints").decode() == hints
+
+        for level, shown in ("easy", starters), ("medium", starters[:1]), ("hard", []):
+            page = xml.fromstring(run(f"{options} --board {level}"))
+            assert f"{label}, {level} board" in "".join(page.itertext())
+            check_board(page, label, as_grid(slip), shown, cut_out[0].width)
+            check_nothing_shows(page, old, change)
+
+    return faults
+
+
+def longest_names(used):
+    unused = [motif[1:] for motif in MOTIFS if motif[1:] not in used]
+    return [(max(used, key=len), max(unused, key=len))]
+
+
+def every_pair(used):
+    return itertools.combinations(used, 2)
+
+
+if __name__ == "__main__":
+    # A motif that the puzzle lacks is never refused, and the longest words fit on every page.
+    for count in SHAPES:
+        assert check(count, 5, 2**64 - 1, longest_names) == [None]
+
+    # One that it has is refused just when there's a fault. These puzzles have every kind, and none.
+    faults = Counter()
+    for count, motifs, seed in (9, 6, 0), (9, 6, 2), (9, 6, 7), (10, 4, 7), (12, 5, 23):
+        faults.update(check(count, motifs, seed, every_pair))
+    assert set(faults) == {None, "twins", "a match on the sheet", "a guess", "a second quilt"}
