@@ -1,8 +1,8 @@
 // A puzzle as it's printed, with one of its motifs replaced if the host asked for that.
-import ./patches { Replacement, has_motif }
+import ./patches { Replacement, has_motif, is_redrawn }
 import ./puzzles { Puzzle, Recipe }
 import ./squares { Quilt }
-import ./starters
+import ./starters { are_the_starters }
 
 pub type Edition {
   pub readonly recipe: Recipe,
@@ -10,6 +10,23 @@ pub type Edition {
   pub readonly replacement: Replacement?,  // none if no edge has changed
   pub readonly puzzle: Puzzle,             // as it's drawn
 }
+  // Each patch keeps its place and facing, on the cutting sheet and in the answer.
+  claim @puzzle.shape == @original.shape and @puzzle.sheet.answer == @original.sheet.answer
+  claim match @replacement {
+    some(change) => every at, patch in @original.sheet.patches {
+      is_redrawn(patch, @puzzle.sheet.patches[at], change)
+    }
+    none => @puzzle == @original
+  }
+
+  // If it names a change, the old motif was there and none of it is left.
+  claim if @replacement is some(change) {
+    has_motif(@original.sheet.patches, change.old_motif)
+      and not has_motif(@puzzle.sheet.patches, change.old_motif)
+  }
+
+  // The starters are on the same squares as before.
+  claim starters.find(Quilt.of(@puzzle)) == starters.find(Quilt.of(@original))
 
 pub fn Edition.plain(recipe: Recipe, puzzle: Puzzle) -> Edition {
   Edition { recipe, original: puzzle, replacement: none, puzzle }
@@ -18,6 +35,12 @@ pub fn Edition.plain(recipe: Recipe, puzzle: Puzzle) -> Edition {
 // If the puzzle already has the new motif, halves that didn't match now do. This returns none if
 // that spoils the puzzle or its starters.
 pub fn Edition.replacing(recipe: Recipe, original: Puzzle, replacement: Replacement) -> Edition? {
+  claim if not has_motif(original.sheet.patches, replacement.old_motif) {
+    result == Edition.plain(recipe, original)
+  } else if result is some(edition) {
+    edition.recipe == recipe and edition.original == original and edition.replacement == replacement
+  }
+
   if not has_motif(original.sheet.patches, replacement.old_motif) {
     return Edition.plain(recipe, original)
   }
@@ -25,7 +48,9 @@ pub fn Edition.replacing(recipe: Recipe, original: Puzzle, replacement: Replacem
   // The starters go first, since it can take many seconds to count the quilts of three motifs.
   quilt = Quilt.of(original)
   if starters.find(quilt.replaced(replacement)) != starters.find(quilt) { return none }
-  Edition { recipe, original, replacement, puzzle: try original.replaced(replacement) }
+  puzzle = try original.replaced(replacement)
+  proof squares.replacing_commutes(original, puzzle, replacement)
+  Edition { recipe, original, replacement, puzzle }
 }
 
 // Returns the puzzle's number, with all else that a host needs to ask for the same edition again.

@@ -24,9 +24,7 @@ data Options {
     board is none or seed is not none, "--board needs --seed, to say which puzzle",
     not hints or seed is not none, "--hints needs --seed, to say which puzzle",
     not (hints and no_answer), "--hints give the answer, so they can't go with --no-answer",
-    replace is none or seed is not none, "--replace needs --seed, to say which puzzle",
-    replace is none or replace?.old_motif != replace?.new_motif,
-    "--replace needs two different motifs"
+    replace is none or seed is not none, "--replace needs --seed, to say which puzzle"
 
 Options is cli.Cli {
   patches as "-p --patches N",

@@ -52,7 +52,7 @@ pub fn Patch.turned(self, turns: Turns) -> Patch {
 }
 
 // One motif that's drawn in place of another.
-pub data Replacement { old_motif: Motif, new_motif: Motif }
+pub data Replacement { old_motif: Motif, new_motif: Motif } where old_motif != new_motif
 
 // It's written as OLD=NEW, such as tulip=star.
 pub Replacement is Shown {
@@ -60,14 +60,14 @@ pub Replacement is Shown {
 }
 
 pub Replacement is FromText {
-  misfit = "must be OLD=NEW, where each is heart, house, tree, star, tulip or boat"
+  misfit =
+    "must be OLD=NEW, with two different motifs from heart, house, tree, star, tulip and boat"
 
   fn read(text: Str) -> Replacement? {
     (old_name, new_name) = text.cut('=')
-    Replacement {
-      old_motif: try Motif.from_name(old_name),
-      new_motif: try Motif.from_name(try new_name),
-    }
+    old_motif = try Motif.from_name(old_name)
+    new_motif = try Motif.from_name(try new_name)
+    if old_motif == new_motif { none } else { Replacement { old_motif, new_motif } }
   }
 }
 
@@ -75,7 +75,20 @@ pub fn Half.replaced(self, replacement: Replacement) -> Half {
   if @motif == replacement.old_motif { Half { ..self, motif: replacement.new_motif } } else { self }
 }
 
+// Whether the second patch has the new motif just where the first has the old one, top for top and
+// bottom for bottom, and is otherwise the same.
+pub spec fn is_redrawn(before: Patch, after: Patch, replacement: Replacement) -> Bool {
+  every side: Side {
+    (was, now) = (before.edge(side), after.edge(side))
+    now.end == was.end
+      and now.motif
+        == if was.motif == replacement.old_motif { replacement.new_motif } else { was.motif }
+  }
+}
+
 pub fn Patch.replaced(self, replacement: Replacement) -> Patch {
+  claim is_redrawn(self, result, replacement)
+
   Patch {
     north: @north.replaced(replacement),
     east: @east.replaced(replacement),

@@ -158,6 +158,12 @@ fn Puzzle.of(shape: Shape, motif_count: Int, take sheet: Sheet) -> Puzzle? {
 
 // Returns none if the patches would break a rule, as they may if they already have the new motif.
 pub fn Puzzle.replaced(self, replacement: Replacement) -> Puzzle? {
+  claim if result is some(puzzle) {
+    puzzle.shape == @shape
+      and puzzle.sheet.answer == @sheet.answer
+      and puzzle.sheet.patches == @sheet.patches.map(patch => patch.replaced(replacement))
+  }
+
   patches = @sheet.patches.map(patch => patch.replaced(replacement))
   motif_count = Motif.all.count(motif => has_motif(patches, motif))
   Puzzle.of(@shape, motif_count, Sheet { patches, answer: @sheet.answer })

@@ -40,6 +40,25 @@ pub fn Quilt.replaced(self, replacement: Replacement) -> Quilt {
   Quilt { columns: @columns, patches: @patches.map(patch => patch.replaced(replacement)) }
 }
 
+// It makes no difference whether a motif is replaced before or after the quilt is laid out.
+pub proof fn replacing_commutes(original: Puzzle, puzzle: Puzzle, replacement: Replacement) {
+  require puzzle.shape == original.shape and puzzle.sheet.answer == original.sheet.answer
+  require puzzle.sheet.patches == original.sheet.patches.map(patch => patch.replaced(replacement))
+
+  claim Quilt.of(puzzle) == Quilt.of(original).replaced(replacement)
+
+  (before, after, shape) = (Quilt.of(original), Quilt.of(puzzle), puzzle.shape)
+  prove every square in 0..shape.cells() {
+    after.patches[square] == before.patches[square].replaced(replacement)
+  } by {
+    cell = (shape.rows - 1 - square % shape.rows) * shape.columns + square / shape.rows
+    prove 0 <= cell < shape.cells() and cell_on_its_side(shape, cell) == square
+    placement = puzzle.sheet.answer[cell]
+    prove before.patches[square] == shown(original.sheet.patches, placement).turned(1)
+    prove after.patches[square] == shown(puzzle.sheet.patches, placement).turned(1)
+  }
+}
+
 pub fn row_name(row: Size) -> Char { Char(u8('A' + row)) }
 
 pub fn name(columns: Length, square: Square) -> Text {
