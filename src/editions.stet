@@ -2,7 +2,7 @@
 import ./patches { Replacement, has_motif, is_redrawn }
 import ./puzzles { Puzzle, Recipe }
 import ./squares { Quilt }
-import ./starters { are_the_starters }
+import ./starters
 
 pub type Edition {
   pub readonly recipe: Recipe,
@@ -41,13 +41,22 @@ pub fn Edition.replacing(recipe: Recipe, original: Puzzle, replacement: Replacem
     edition.recipe == recipe and edition.original == original and edition.replacement == replacement
   }
 
+  // A motif that the puzzle doesn't have is never refused.
+  claim if not has_motif(original.sheet.patches, replacement.new_motif) { result is not none }
+
   if not has_motif(original.sheet.patches, replacement.old_motif) {
     return Edition.plain(recipe, original)
   }
 
   // The starters go first, since it can take many seconds to count the quilts of three motifs.
   quilt = Quilt.of(original)
-  if starters.find(quilt.replaced(replacement)) != starters.find(quilt) { return none }
+  (before, after) = (starters.find(quilt), starters.find(quilt.replaced(replacement)))
+  proof if not has_motif(original.sheet.patches, replacement.new_motif) {
+    squares.has_no_other_motif(original, replacement.new_motif)
+    starters.new_motif_keeps_the_starters(quilt, replacement, before, after)
+  }
+
+  if after != before { return none }
   puzzle = try original.replaced(replacement)
   proof squares.replacing_commutes(original, puzzle, replacement)
   Edition { recipe, original, replacement, puzzle }

@@ -3,7 +3,7 @@
 import random
 import ./cutting { Sheet }
 import ./designer
-import ./patches { Motif, Replacement, Side, Turns, are_all_different, has_motif }
+import ./patches { Motif, Patch, Replacement, Side, Turns, are_all_different, has_motif }
 import ./quilts { Layout, Shape, is_a_turning, is_ever_whole, is_finished }
 import ./solver
 
@@ -164,9 +164,42 @@ pub fn Puzzle.replaced(self, replacement: Replacement) -> Puzzle? {
       and puzzle.sheet.patches == @sheet.patches.map(patch => patch.replaced(replacement))
   }
 
+  claim if not has_motif(@sheet.patches, replacement.new_motif) { result is not none }
+
   patches = @sheet.patches.map(patch => patch.replaced(replacement))
+  proof if not has_motif(@sheet.patches, replacement.new_motif) {
+    new_motif_keeps_the_rules(self, patches, replacement)
+  }
+
   motif_count = Motif.all.count(motif => has_motif(patches, motif))
   Puzzle.of(@shape, motif_count, Sheet { patches, answer: @sheet.answer })
+}
+
+// A motif that the puzzle doesn't have makes no new match.
+proof fn new_motif_keeps_the_rules(puzzle: Puzzle, patches: [Patch], replacement: Replacement) {
+  require not has_motif(puzzle.sheet.patches, replacement.new_motif)
+  require patches == puzzle.sheet.patches.map(patch => patch.replaced(replacement))
+
+  spec columns = puzzle.shape.columns
+  claim every layout: Layout {
+    is_finished(columns, patches, layout) == is_finished(columns, puzzle.sheet.patches, layout)
+  }
+
+  claim are_all_different(patches)
+  claim cutting.has_no_match(cutting.columns(patches.size), patches)
+  claim every motif: Motif {
+    if has_motif(patches, motif) { is_ever_whole(columns, patches, puzzle.sheet.answer, motif) }
+  }
+
+  prove every motif: Motif {
+    if has_motif(patches, motif) { is_ever_whole(columns, patches, puzzle.sheet.answer, motif) }
+  } by {
+    was = if motif == replacement.new_motif { replacement.old_motif } else { motif }
+    if has_motif(patches, motif) {
+      prove has_motif(puzzle.sheet.patches, was)
+      prove is_ever_whole(columns, puzzle.sheet.patches, puzzle.sheet.answer, was)
+    }
+  }
 }
 
 pub data Outcome {

@@ -1,5 +1,5 @@
 // The squares of a board, and when a visitor can be sure of the patch that goes on one.
-import ./patches { Half, Patch, Replacement }
+import ./patches { Half, Motif, Patch, Replacement, has_motif }
 import ./puzzles { Puzzle }
 import ./quilts { Length, Placement, are_whole, cell_on_its_side, shown, touch }
 
@@ -57,6 +57,12 @@ pub proof fn replacing_commutes(original: Puzzle, puzzle: Puzzle, replacement: R
     prove before.patches[square] == shown(original.sheet.patches, placement).turned(1)
     prove after.patches[square] == shown(puzzle.sheet.patches, placement).turned(1)
   }
+}
+
+pub proof fn has_no_other_motif(puzzle: Puzzle, motif: Motif) {
+  require not has_motif(puzzle.sheet.patches, motif)
+
+  claim not has_motif(Quilt.of(puzzle).patches, motif)
 }
 
 pub fn row_name(row: Size) -> Char { Char(u8('A' + row)) }
@@ -141,6 +147,27 @@ pub proof fn stays_sure(quilt: Quilt, laid: [Square], more: [Square], square: Sq
   }
 
   prove is_only_match(quilt, more, square, own)
+}
+
+// A motif that the quilt doesn't have makes no new match, so the same squares are sure.
+pub proof fn new_motif_keeps_it_sure(
+  quilt: Quilt,
+  replacement: Replacement,
+  laid: [Square],
+  square: Int,
+) {
+  require not has_motif(quilt.patches, replacement.new_motif)
+
+  spec redrawn = quilt.replaced(replacement)
+  claim needs_no_guess(redrawn, laid, square) == needs_no_guess(quilt, laid, square)
+
+  prove every choice: Placement {
+    is_a_match(redrawn, laid, square, choice) == is_a_match(quilt, laid, square, choice)
+  }
+
+  prove every choice: Placement {
+    is_only_match(redrawn, laid, square, choice) == is_only_match(quilt, laid, square, choice)
+  }
 }
 
 pub fn Quilt.is_sure(self, laid: [Square], square: Square) -> Bool {

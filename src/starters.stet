@@ -1,4 +1,5 @@
 // Finds the fewest squares that a visitor has to be given, to finish the quilt without a guess.
+import ./patches { Replacement, has_motif }
 import ./squares { Quilt, Square, are_on, needs_no_guess }
 
 // Whether a visitor who's given some squares can go on to lay the others, in this order, without a
@@ -158,6 +159,47 @@ pub proof fn needs_a_starter(quilt: Quilt, given: [Square]) {
   require quilt.patches.size > 0 and can_finish(quilt, given)
 
   claim given.size > 0
+}
+
+// A motif that the quilt doesn't have leaves its starters where they were.
+pub proof fn new_motif_keeps_the_starters(
+  quilt: Quilt,
+  replacement: Replacement,
+  before: [Square],
+  after: [Square],
+) {
+  spec redrawn = quilt.replaced(replacement)
+
+  require not has_motif(quilt.patches, replacement.new_motif)
+  require are_the_starters(quilt, before) and are_the_starters(redrawn, after)
+
+  claim after == before
+
+  prove every given: List<Square>, order: List<Square> {
+    follows_from(redrawn, given, order) == follows_from(quilt, given, order)
+  } by {
+    prove every at in 0..order.size {
+      needs_no_guess(redrawn, order[..at], order[at])
+        == needs_no_guess(quilt, order[..at], order[at])
+    } by {
+      squares.new_motif_keeps_it_sure(quilt, replacement, order[..at], order[at])
+    }
+  }
+
+  prove can_finish(redrawn, before) and can_finish(quilt, after)
+  prove before.size == after.size and comes_first(before, after) and comes_first(after, before)
+  tied_lists_agree(before, after, before.size)
+}
+
+proof fn tied_lists_agree(first: [Square], second: [Square], count: Int) {
+  require comes_first(first, second) and comes_first(second, first)
+  require 0 <= count <= min(first.size, second.size)
+
+  claim first[..count] == second[..count]
+
+  decreases count
+
+  if count > 0 { tied_lists_agree(first, second, count - 1) }
 }
 
 fn first_sure(quilt: Quilt, laid: [Square]) -> Square? {
