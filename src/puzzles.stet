@@ -137,9 +137,33 @@ pub proof fn cannot_be_solved_sideways_without_turning(
   }
 }
 
+spec fn keeps_the_rules(shape: Shape, sheet: Sheet) -> Bool {
+  is_finished(shape.columns, sheet.patches, sheet.answer)
+    and (every layout: Layout {
+      if is_finished(shape.columns, sheet.patches, layout) {
+        is_a_turning(shape, sheet.answer, layout)
+      }
+    })
+    and are_all_different(sheet.patches)
+    and cutting.hides_answer(shape, sheet)
+    and every motif: Motif {
+      if has_motif(sheet.patches, motif) {
+        is_ever_whole(shape.columns, sheet.patches, sheet.answer, motif)
+      }
+    }
+}
+
 // Returns none unless the sheet keeps every rule.
 fn Puzzle.of(shape: Shape, motif_count: Int, take sheet: Sheet) -> Puzzle? {
   require sheet.patches.size == shape.cells()
+
+  spec given = old sheet
+  spec has_the_count = Motif.all.count(motif => has_motif(given.patches, motif)) == motif_count
+  claim if result is some(puzzle) {
+    puzzle.shape == shape and puzzle.sheet == given and has_the_count
+  }
+
+  claim if keeps_the_rules(shape, given) and has_the_count { result is not none }
 
   layouts = solver.solve(shape, sheet.patches)
   if not layouts.has(sheet.answer) { return none }
@@ -180,17 +204,15 @@ proof fn new_motif_keeps_the_rules(puzzle: Puzzle, patches: [Patch], replacement
   require not has_motif(puzzle.sheet.patches, replacement.new_motif)
   require patches == puzzle.sheet.patches.map(patch => patch.replaced(replacement))
 
-  spec columns = puzzle.shape.columns
-  claim every layout: Layout {
+  claim keeps_the_rules(puzzle.shape, Sheet { patches, answer: puzzle.sheet.answer })
+
+  columns = puzzle.shape.columns
+  prove every layout: Layout {
     is_finished(columns, patches, layout) == is_finished(columns, puzzle.sheet.patches, layout)
   }
 
-  claim are_all_different(patches)
-  claim cutting.has_no_match(cutting.columns(patches.size), patches)
-  claim every motif: Motif {
-    if has_motif(patches, motif) { is_ever_whole(columns, patches, puzzle.sheet.answer, motif) }
-  }
-
+  prove are_all_different(patches)
+  prove cutting.has_no_match(cutting.columns(patches.size), patches)
   prove every motif: Motif {
     if has_motif(patches, motif) { is_ever_whole(columns, patches, puzzle.sheet.answer, motif) }
   } by {
