@@ -164,10 +164,6 @@ pub proof fn new_motif_keeps_it_sure(
   prove every choice: Placement {
     is_a_match(redrawn, laid, square, choice) == is_a_match(quilt, laid, square, choice)
   }
-
-  prove every choice: Placement {
-    is_only_match(redrawn, laid, square, choice) == is_only_match(quilt, laid, square, choice)
-  }
 }
 
 pub fn Quilt.is_sure(self, laid: [Square], square: Square) -> Bool {

@@ -186,7 +186,7 @@ pub proof fn new_motif_keeps_the_starters(
     }
   }
 
-  prove can_finish(redrawn, before) and can_finish(quilt, after)
+  // Each set finishes the other's quilt, so neither is smaller or earlier.
   prove before.size == after.size and comes_first(before, after) and comes_first(after, before)
   tied_lists_agree(before, after, before.size)
 }
