@@ -18,6 +18,7 @@ For visitors who need help, it also makes a board to lay the patches on, and hin
     tmp/quilt --patches 16 --seed 2027 --no-answer --out handout.svg
     tmp/quilt --patches 16 --seed 2027 --board easy --out board.svg
     tmp/quilt --patches 16 --seed 2027 --hints
+    tmp/quilt --seed 7 --replace tulip=star --out winter.svg
 
 Open an SVG file in a browser to print it.
 
@@ -29,14 +30,17 @@ Open an SVG file in a browser to print it.
 | `--no-answer` | Leaves off the slip with the finished quilt |
 | `--board LEVEL` | Makes an `easy`, `medium` or `hard` board in place of the page. It needs `--seed` |
 | `--hints` | Writes hints as plain text in place of the page. It needs `--seed`, and refuses `--board` and `--no-answer` |
+| `--replace OLD=NEW` | Draws one motif in place of another, on the page, the board or the hints. It needs `--seed`, and can be given once |
 | `-o`, `--out FILE` | Saves the output, replacing any file of that name, and doesn't print it |
 
 Most puzzles take a blink. Sixteen patches with four motifs usually take about a second, and
-sometimes ten. The exit code is 2 for a wrong option, and 1 if the output can't be written.
+sometimes ten. The exit code is 2 for a wrong option or a replacement that would spoil the puzzle, and 1
+if the output can't be written.
 
 ## Boards and hints
 
-Ask for them with the number, patches and motifs that are printed under a handout's patches.
+Ask for them with the number, patches, motifs and any change that are printed under a handout's patches.
+For "star for tulip", add `--replace tulip=star`.
 
 Squares are named as the slip shows the quilt, with rows A to D and columns from 1. An empty square is
 *sure* when it shares an edge with a laid patch, and just one loose patch, turned just one way, matches all
@@ -47,6 +51,18 @@ its laid neighbors. The *starters* are the fewest squares from which filling sur
   patches, set the paper to landscape. The board for 14 comes in two parts, to cut out and tape together.
 - Hints give the starters, and then each square as it becomes sure. They face as the slip does, so on a
   hard board a visitor may have the right quilt facing another way.
+
+## Another motif
+
+`--replace tulip=star` makes the same puzzle with stars where it had tulips. The motifs are heart, house,
+tree, star, tulip and boat. The patches, the starters and the order of the hints stay where they were. If
+the puzzle has no tulips, nothing changes.
+
+A motif that the puzzle doesn't have always works. With one that it has, halves that didn't match now do,
+and that's usually refused: it would make a second quilt, two patches alike, a whole motif across a gap on
+the cutting sheet, or an easy board that needs a guess. So to keep a motif spare, choose a puzzle with 4 or
+5 motifs. Those with 15 or 16 patches have all six by default. Where it isn't refused, the page still gives
+the count of motifs to ask for, and a hint may come before its square is sure.
 
 ## How sure it is
 
@@ -68,16 +84,24 @@ its laid neighbors. The *starters* are the fewest squares from which filling sur
   in any order, and ties go to the set that's earliest in reading order.
 - Filling from the starters lists every square once: those, and then each time the first that's sure.
 - The list that a board is drawn from has its level's starters, and no other patch.
+- Replacing a motif changes just its halves, top for top and bottom for bottom, and leaves none of them.
+  Each patch keeps its place and facing on the sheet and in the answer. If the puzzle has no such motif,
+  nothing changes.
+- A new motif that the puzzle doesn't have is never refused, and leaves the starters on the same squares.
 
 **Checked on every run,** by a check that's proved to come before any page is drawn. If it failed, the
 program would stop with no page.
 - The patches make exactly one quilt of that shape, apart from turning the whole thing, and the answer
   is that quilt. This uses the proved search, on the patches as they're dealt.
 - No two patches are the same under rotation.
-- There are as many motifs as were asked for, and each is whole somewhere in the finished quilt.
+- There are as many motifs as were asked for, before any is replaced, and each is whole somewhere in the
+  finished quilt.
 - The sheet is scrambled: no neighbors in the quilt are printed side by side or one above the other, no
   motif is whole across a gap, and no turn suits more than a quarter of the patches, rounded up. No patch
   keeps its place in reading order, with the quilt upright and not on its side as the slip shows it.
+
+With `--replace`, the new patches go through that check too, and have to have the same starters. If they
+fail, the option is refused.
 
 The proofs stop at lists of patches and squares. They don't reach the options, the SVG, the hints' words or
 the file.
@@ -98,6 +122,11 @@ the file.
   slip, and that the cut patches fit a board's squares. For every size and count of motifs,
   test/read_boards.py finds the starters with a search of its own, compares the hints, and measures each
   level's board, its names and its key.
+- That each part of the long board has the puzzle's number, and that the sideways boards say "landscape".
+- That the page, boards and hints made with `--replace` agree, give the change and show nothing of the old
+  motif, and that a motif the puzzle already has is refused only where it would spoil it.
+  test/read_replaced.py compares them with the usual ones for every size, and tries each pair of motifs in
+  five puzzles with a search of its own.
 - That a file is saved whole or not at all.
 
 Whether a heart looks like a heart was checked by eye. The scripts need Python 3.10 or later.
