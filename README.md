@@ -66,45 +66,47 @@ the count of motifs to ask for, and a hint may come before its square is sure.
 
 ## How sure it is
 
-**Proved:**
-- The search finds every way to lay the patches in the quilt's shape with all inner edges matched. It
-  lists each way once, and nothing else.
-- The tests for "the same quilt, turned" and "the same patch, turned" are exact, and so is each test in
-  the check below.
-- A sheet that passes that check has no second quilt when it's laid on its side, as the slip shows it.
-- It can't be solved by laying its patches into the upright quilt in their printed order, however they're
-  turned. If it's printed in the quilt's outline (9, 12 or 16 patches), it can't be solved by turning them
-  where they lie.
-- It can't be solved by moving them about while they all face the same way, upright or on its side.
-- The quilt that's laid out for boards and hints is the answer after a clockwise quarter turn, made of the
-  cut patches.
-- The test for a sure square is exact. The one patch that matches there is the answer's, facing the
-  answer's way, and the square stays sure while others are filled rightly.
-- The quilt can be finished from the starters by filling only sure squares. It can't from any smaller set,
-  in any order, and ties go to the set that's earliest in reading order.
-- Filling from the starters lists every square once: those, and then each time the first that's sure.
-- The list that a board is drawn from has its level's starters, and no other patch.
-- Replacing a motif changes just its halves, top for top and bottom for bottom, and leaves none of them.
-  Each patch keeps its place and facing on the sheet and in the answer. If the puzzle has no such motif,
-  nothing changes.
-- A new motif that the puzzle doesn't have is never refused, and leaves the starters on the same squares.
+The proofs are about lists of patches and squares. Reading the options, drawing the SVG, writing the hints
+and saving the file are only tested.
 
-**Checked on every run,** by a check that's proved to come before any page is drawn. If it failed, the
-program would stop with no page.
-- The patches make exactly one quilt of that shape, apart from turning the whole thing, and the answer
-  is that quilt. This uses the proved search, on the patches as they're dealt.
-- No two patches are the same under rotation.
+The slip and the boards show the quilt *on its side*, a quarter turn clockwise from *upright*. So a 3 by 4
+quilt is 3 patches wide when it's upright, and 4 wide on the slip.
+
+**Checked on every run,** before anything is drawn. If a puzzle failed this check, the program would stop
+with no output.
+- The patches make exactly one quilt of the size on the sheet, apart from turning the whole thing, and the
+  answer is that quilt.
+- No two patches are the same, however they're turned.
 - There are as many motifs as were asked for, before any is replaced, and each is whole somewhere in the
   finished quilt.
-- The sheet is scrambled: no neighbors in the quilt are printed side by side or one above the other, no
-  motif is whole across a gap, and no turn suits more than a quarter of the patches, rounded up. No patch
-  keeps its place in reading order, with the quilt upright and not on its side as the slip shows it.
+- On the cutting sheet, no neighbors in the quilt are side by side or one above the other, and no motif is
+  whole across a gap. At most a quarter of the patches, rounded up, need the same turn.
+- No patch has the same place in reading order on the sheet as in the upright quilt. A few may be printed
+  where the slip shows them.
 
 With `--replace`, the new patches go through that check too, and have to have the same starters. If they
 fail, the option is refused.
 
-The proofs stop at lists of patches and squares. They don't reach the options, the SVG, the hints' words or
-the file.
+**Proved:**
+- No puzzle skips that check, and it passes just the puzzles that keep those rules. Its search finds every
+  way to lay the patches in the quilt's shape with all inner edges matched, once each, and nothing else.
+- Laying the quilt on its side gives no second quilt.
+- Laying the patches in their printed order never makes the upright quilt, however they're turned. With 9,
+  12 or 16 patches, turning them where they lie on the sheet never makes the quilt either.
+- The quilt can't be made, upright or on its side, without turning some patches differently from others.
+- Boards and hints are worked out from the one quilt that the cut patches make, on its side.
+- The program tells exactly which squares are sure. The one patch that matches there is the answer's,
+  facing the answer's way, and the square stays sure while others are filled rightly.
+- The quilt can be finished from the starters by filling only sure squares. It can't from any smaller set,
+  in any order, and ties go to the set that's earliest in reading order.
+- The order for the hints has every square once: the starters, and then each time the first that's sure.
+  That's before any motif is replaced. If the new motif is one that the puzzle already has, a hint may come
+  before its square is sure.
+- The patches that are chosen for a board are its level's starters, and no others.
+- Replacing a motif changes just its halves, top for top and bottom for bottom, and leaves none of them.
+  Each patch keeps its place and facing on the sheet and in the answer. If the puzzle has no such motif,
+  nothing changes.
+- A new motif that the puzzle doesn't have is never refused, and leaves the starters on the same squares.
 
 **Only tested:**
 - That a puzzle is always found, and passes the check.
@@ -118,15 +120,15 @@ the file.
 - The ink. For every size, test/inspect_ink.py works out the shapes that the SVG paints. Each half fills
   its own triangle and meets its other half, no two halves are drawn alike, and nothing shows which way is
   up, labels a patch or covers one. It uses no browser, and refuses any SVG that test/ink.py can't read.
-- That the printed hints and boards follow those lists, with squares named and patches facing as on the
-  slip, and that the cut patches fit a board's squares. For every size and count of motifs,
+- That the printed hints and boards show what was worked out, with squares named and patches facing as on
+  the slip, and that the cut patches fit a board's squares. For every size and count of motifs,
   test/read_boards.py finds the starters with a search of its own, compares the hints, and measures each
   level's board, its names and its key.
 - That each part of the long board has the puzzle's number, and that the sideways boards say "landscape".
-- That the page, boards and hints made with `--replace` agree, give the change and show nothing of the old
-  motif, and that a motif the puzzle already has is refused only where it would spoil it.
-  test/read_replaced.py compares them with the usual ones for every size, and tries each pair of motifs in
-  five puzzles with a search of its own.
+- That the page, boards and hints made with `--replace` agree, give the change, keep the hints' order and
+  show nothing of the old motif, and that a motif the puzzle already has is refused only where it would
+  spoil it. test/read_replaced.py compares them with the usual ones for every size, and tries each pair of
+  motifs in five puzzles with a search of its own.
 - That a file is saved whole or not at all.
 
 Whether a heart looks like a heart was checked by eye. The scripts need Python 3.10 or later.
