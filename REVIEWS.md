@@ -30,3 +30,32 @@ Other outlines, and patches printed where the slip shows them, are as the owner 
 - Odd seeds and replacements, and repeated and clashing options. With no seed, `--hints --replace tulip=star`
   names `--hints` and `--seed` but not `--replace`. Adding the seed mends both, so I don't count it.
 - Saving through a link, to a pipe, to a folder and from six runs at once, and printing to a full device.
+
+## 2027-01-07, at d855529: no bug found
+
+A second look, where the review above didn't go. Its four points for the owner are still open.
+
+### For the owner to decide
+1. **Cutting out the 2 by 7 board cuts away its instructions, its level and its key.** With
+   `-p 14 -s 7 --board easy`, only the squares, their names and the puzzle's number are inside the dashed
+   lines. Nothing tells the host to keep the rest, so a visitor may never see how to finish without guessing.
+2. **A sideways board shrinks to 77% if the host forgets to choose landscape.** Chromium doesn't turn the
+   paper by itself for `-p 15 -s 7 --board easy`, or for 10 patches. On upright Letter paper the board looks
+   complete, but the patches don't fit it. The board and README.md both say to choose landscape.
+
+### What I tried
+- Printing to PDF from Chromium: the page and the three boards, for every size, on A4 and on Letter, facing
+  as they ask. All 48 took one sheet, at actual size. Nothing was printed on paper.
+- Those pages with the longest number and a replacement, measured in three fonts, though not in Georgia. No
+  words ran off the page, over a patch or other words, or across a part's dashed line. One page in gray,
+  by eye: the halves can still be told apart.
+- 1,200 easy boards of every size, some with a replacement, played from the board and the handout alone, by
+  filling sure squares in a random order. Each was finished, and agreed with the slip and the hints.
+- 609 numbers of every size and count of motifs, against the first finished version, ebef8d2. Each had the
+  same patches, places, size and answer. And 40 pages with a picked number were made again from their labels.
+- The slowest work: hints for 3,120 puzzles of 14 to 16 patches with four motifs, and the 130 replacements
+  among them that leave three motifs and keep the starters, so that their quilts have to be counted. All 130
+  were refused, within 11 seconds and about 100 MB. The slowest puzzle, `-p 16 -m 4 -s 737132`, took 14 seconds.
+- A save that's cut short by a limit on file size, an interrupt, and a refusal. Each left the old file as it
+  was. Also long and odd file names, dangling and looping links, a private file, `/dev/stdout` while
+  appending, closed streams, and shortened or misspelled options.
