@@ -105,6 +105,13 @@ test "hints give the starters, and then each square as it becomes sure" with sce
   })
 }
 
+test "hints say first that a right quilt may have to be turned" with scenarios {
+  with_tool(() => {
+    expect run_command("--hints -s 7").stdout.lines()[1]
+      == "A right quilt may face another way. First turn it until one of its patches faces as below."
+  })
+}
+
 test "hints may start from one square" with scenarios {
   with_tool(() => {
     expect run_command("--hints -m 6 -s 6").stdout == """
