@@ -4,6 +4,7 @@
 It finds the starters with a search of its own, and reads a board by where its ink lands.
 """
 import itertools
+import re
 import xml.etree.ElementTree as xml
 
 import ink
@@ -11,6 +12,7 @@ from inspect_ink import bounds, group_with, overlap, split_by
 from read_back import SHAPES, as_grid, partner, read_patches, run, turnings
 
 STEPS = [(-1, 0), (0, 1), (1, 0), (0, -1)]  # north, east, south, west
+TURN_FIRST = "A right quilt may face another way. First turn it until one of its patches faces as below."
 
 
 def name(square):
@@ -46,6 +48,26 @@ def find_starters(quilt, cut_out):
             assert board.items() <= quilt.items(), "a sure patch isn't the slip's"
             if board == quilt:
                 return starters, list(board)
+
+
+def facings(quilt):
+    """Yields the whole quilt as it lies, and after each clockwise quarter turn."""
+    for _ in range(4):
+        yield quilt
+        bottom, _ = max(quilt)
+        quilt = {(column, bottom - row): turnings(edges)[3] for (row, column), edges in quilt.items()}
+
+
+def check_any_facing(hints, quilt):
+    """Checks that no hint contradicts a visitor who has the right quilt, and does as the hints say."""
+    told = {
+        square: tuple((f"#{motif}", end) for motif, end in map(str.split, edges.split(", ")))
+        for square, edges in re.findall(r"^\w+ (\w\d): (.*)", hints, re.MULTILINE)
+    }
+    for laid, watched in itertools.product(facings(quilt), told.values()):
+        if TURN_FIRST in hints:
+            laid = next(turned for turned in facings(laid) if watched in turned.values())
+        assert {name(square): edges for square, edges in laid.items()} == told, "a hint contradicts a right quilt"
 
 
 def words(marks):
@@ -165,6 +187,7 @@ def check(count, motifs, seed):
     cut_out, quilt = read_patches(parts["cutting-sheet"]), as_grid(read_patches(parts["answer"]))
     starters, order = find_starters(quilt, [patch.edges for patch in cut_out])
 
+    check_any_facing(run(f"{options} --hints").decode(), quilt)
     hints = [f"Hints for puzzle {label}. Edges go clockwise from the top.\n"]
     for square in order:
         edges = ", ".join(f"{motif[1:]} {end}" for motif, end in quilt[square])

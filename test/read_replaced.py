@@ -12,7 +12,7 @@ from collections import Counter
 import ink
 from inspect_ink import MOTIFS, inspect
 from read_back import SHAPES, as_grid, count_layouts, identity, read_patches, run, seams
-from read_boards import check_board, fill, find_starters
+from read_boards import check_any_facing, check_board, fill, find_starters
 
 OUTPUTS = ["", "--no-answer", "--hints", "--board easy", "--board medium", "--board hard"]
 
@@ -85,6 +85,7 @@ def check(count, motifs, seed, choose):
 
         hints = f"Hints for puzzle {label}. Edges go clockwise from the top.\n{usual_hints.replace(old, new)}"
         assert run(f"{options} --hints").decode() == hints
+        check_any_facing(hints, as_grid(slip))
 
         for level, shown in ("easy", starters), ("medium", starters[:1]), ("hard", []):
             page = xml.fromstring(run(f"{options} --board {level}"))
