@@ -49,8 +49,9 @@
   words. A sideways board says to print it in landscape.
 - A board gives the puzzle's number, patches, motifs and level, says what to do, and shows each of the
   puzzle's motifs whole, with its name. The easy one says how to finish without guessing.
-- Hints have a line for each square: the starters in reading order, and then each time the first square
-  in reading order that's sure.
+- The hints' second line says that a right quilt may face another way, and how to turn it. Then they have
+  a line for each square: the starters in reading order, and then each time the first square in reading
+  order that's sure.
 - `--board` and `--hints` each need `--seed`, and can't be used together. `--hints` refuses `--no-answer`,
   and a board ignores it. A refusal names the options at fault.
 - `--replace OLD=NEW` draws NEW wherever the puzzle has OLD, top for top and bottom for bottom. Each patch

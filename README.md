@@ -49,8 +49,8 @@ its laid neighbors. The *starters* are the fewest squares from which filling sur
 - An easy board shows all the starters, a medium one the first in reading order, and a hard one none.
 - Print the board and the patches at actual size, or the patches won't fit the squares. For 10 or 15
   patches, set the paper to landscape. The board for 14 comes in two parts, to cut out and tape together.
-- Hints give the starters, and then each square as it becomes sure. They face as the slip does, so on a
-  hard board a visitor may have the right quilt facing another way.
+- Hints give the starters, and then each square as it becomes sure. They face as the slip does. On a
+  hard board a visitor may have the right quilt facing another way, so they begin by saying to turn it.
 
 ## Another motif
 
@@ -124,6 +124,7 @@ fail, the option is refused.
   the slip, and that the cut patches fit a board's squares. For every size and count of motifs,
   test/read_boards.py finds the starters with a search of its own, compares the hints, and measures each
   level's board, its names and its key.
+- That no hint contradicts a right quilt, however it faced, once it's turned as the hints say.
 - That each part of the long board has the puzzle's number, and that the sideways boards say "landscape".
 - That the page, boards and hints made with `--replace` agree, give the change, keep the hints' order and
   show nothing of the old motif, and that a motif the puzzle already has is refused only where it would

@@ -91,6 +91,7 @@ test "hints give the starters, and then each square as it becomes sure" with sce
   with_tool(() => {
     expect run_command("--hints -s 7").stdout == """
       Hints for puzzle no. 7 (9 patches, 4 motifs). Edges go clockwise from the top.
+      A right quilt may face another way. First turn it until one of its patches faces as below.
       Start A1: house bottom, boat top, tree bottom, tulip bottom
       Start A3: boat bottom, house bottom, house bottom, tulip bottom
       Start C3: boat bottom, tulip bottom, boat top, boat top
@@ -116,6 +117,7 @@ test "hints may start from one square" with scenarios {
   with_tool(() => {
     expect run_command("--hints -m 6 -s 6").stdout == """
       Hints for puzzle no. 6 (9 patches, 6 motifs). Edges go clockwise from the top.
+      A right quilt may face another way. First turn it until one of its patches faces as below.
       Start A2: star bottom, tulip top, star bottom, star top
       Then A1: heart top, star bottom, house top, tulip top
       Then B2: star top, heart bottom, tree top, heart top
@@ -134,6 +136,7 @@ test "hints for an oblong quilt name its squares as the slip shows them" with sc
   with_tool(() => {
     expect run_command("--hints -p 10 -m 6 -s 23").stdout == """
       Hints for puzzle no. 23 (10 patches, 6 motifs). Edges go clockwise from the top.
+      A right quilt may face another way. First turn it until one of its patches faces as below.
       Start A1: tree bottom, tree bottom, house bottom, house top
       Start A2: house top, star bottom, house top, tree top
       Start A3: house top, heart top, tree top, star top
@@ -153,6 +156,7 @@ test "hints for the largest quilt reach row D" with scenarios {
   with_tool(() => {
     expect run_command("--hints -p 16 -s 2027").stdout == """
       Hints for puzzle no. 2027 (16 patches, 6 motifs). Edges go clockwise from the top.
+      A right quilt may face another way. First turn it until one of its patches faces as below.
       Start A2: tulip top, tulip bottom, star top, house bottom
       Start B3: tree bottom, boat top, house bottom, heart bottom
       Start D3: heart bottom, tulip top, boat bottom, heart top
@@ -241,6 +245,7 @@ test "hints name the new motif, and give the change" with scenarios {
   with_tool(() => {
     expect run_command("--hints -s 7 --replace tulip=star").stdout == """
       Hints for puzzle no. 7 (9 patches, 4 motifs, star for tulip). Edges go clockwise from the top.
+      A right quilt may face another way. First turn it until one of its patches faces as below.
       Start A1: house bottom, boat top, tree bottom, star bottom
       Start A3: boat bottom, house bottom, house bottom, star bottom
       Start C3: boat bottom, star bottom, boat top, boat top
@@ -255,6 +260,7 @@ test "hints name the new motif, and give the change" with scenarios {
 
     expect run_command("--hints -p 12 -s 23 --replace heart=boat").stdout == """
       Hints for puzzle no. 23 (12 patches, 5 motifs, boat for heart). Edges go clockwise from the top.
+      A right quilt may face another way. First turn it until one of its patches faces as below.
       Start A1: boat top, boat bottom, house bottom, house bottom
       Start A3: house bottom, boat top, tree top, star bottom
       Start B1: house top, tree bottom, house top, tulip top

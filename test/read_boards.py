@@ -188,7 +188,7 @@ def check(count, motifs, seed):
     starters, order = find_starters(quilt, [patch.edges for patch in cut_out])
 
     check_any_facing(run(f"{options} --hints").decode(), quilt)
-    hints = [f"Hints for puzzle {label}. Edges go clockwise from the top.\n"]
+    hints = [f"Hints for puzzle {label}. Edges go clockwise from the top.\n{TURN_FIRST}\n"]
     for square in order:
         edges = ", ".join(f"{motif[1:]} {end}" for motif, end in quilt[square])
         hints.append(f"{'Start' if square in starters else 'Then'} {name(square)}: {edges}\n")
