@@ -220,11 +220,13 @@ test "a board says which puzzle and level it's for, and shows that level's start
   })
 }
 
-test "only the sideways boards say to print them in landscape" with scenarios {
+test "every board has the cutting sheet's upright page, and none mentions landscape"
+    with scenarios {
   count = each(9, 10, 12, 14, 15, 16)
   with_tool(() => {
-    advice = if count is 10 | 15 { "in landscape, at actual size" } else { "at actual size" }
-    expect run_command("--board hard -p {count} -m 6 -s 7").stdout.contains("Print it {advice}.<")
+    printed = run_command("--board easy -p {count} -s 7").stdout
+    expect printed.contains(`width="190mm" height="254mm" viewBox="0 0 190 254"`)
+    expect printed.contains("Print it at actual size.<") and not printed.contains("landscape")
   })
 }
 
