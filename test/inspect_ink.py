@@ -97,10 +97,26 @@ def overlap(first, second):
     return all(first[axis] < second[axis + 2] and second[axis] < first[axis + 2] for axis in (0, 1))
 
 
+def is_inside(box, outer):
+    return outer[0] <= box[0] and outer[1] <= box[1] and box[2] <= outer[2] and box[3] <= outer[3]
+
+
+def check_paper(page):
+    """Checks that a page prints whole and at actual size on upright A4 (210 by 297) or Letter (216 by 279)."""
+    size = [page.get(name) for name in ("width", "height", "viewBox")]
+    assert size == ["190mm", "254mm", "0 0 190 254"], "the page doesn't fit upright paper"
+    assert "landscape" not in "".join(page.itertext())
+    paper, *marks = filter(ink.visible, ink.read_marks(page))
+    assert paper.style["fill"] == "#fff" and bounds([paper]) == (0, 0, 190, 254)
+
+    # The slip's dashed line runs from edge to edge, and `bounds` would add its thickness at each end.
+    marks = [mark for mark in marks if mark.groups[-1].element.get("d") != "M0 202.5H190"]
+    assert all(is_inside(bounds([mark]), bounds([paper])) for mark in marks), "something is off the page"
+
+
 def inspect_surroundings(marks):
     """Checks that nothing is drawn on or among the patches to cut out, or over the finished quilt."""
-    paper, *marks = filter(ink.visible, marks)
-    assert paper.style["fill"] == "#fff" and bounds([paper]) == (0, 0, 190, 254)
+    _, *marks = filter(ink.visible, marks)
     for part in "cutting-sheet", "answer":
         patches = [
             at for at, mark in enumerate(marks)
@@ -115,7 +131,7 @@ def inspect_surroundings(marks):
 
 
 def inspect(page, columns, rows, looks):
-    assert [page.get(name) for name in ("width", "height", "viewBox")] == ["190mm", "254mm", "0 0 190 254"]
+    check_paper(page)
     all_marks = ink.read_marks(page)
     inspect_surroundings(all_marks)
     patches = split_by(all_marks, "class")

@@ -3,12 +3,13 @@
 
 It finds the starters with a search of its own, and reads a board by where its ink lands.
 """
+import copy
 import itertools
 import re
 import xml.etree.ElementTree as xml
 
 import ink
-from inspect_ink import bounds, group_with, overlap, split_by
+from inspect_ink import bounds, check_paper, group_with, is_inside, overlap, split_by
 from read_back import SHAPES, as_grid, partner, read_patches, run, turnings
 
 STEPS = [(-1, 0), (0, 1), (1, 0), (0, -1)]  # north, east, south, west
@@ -84,10 +85,6 @@ def middle(box):
     return complex(box[0] + box[2], box[1] + box[3]) / 2
 
 
-def is_inside(box, outer):
-    return outer[0] <= box[0] and outer[1] <= box[1] and box[2] <= outer[2] and box[3] <= outer[3]
-
-
 def read_squares(marks, width):
     """Returns each square's middle, by the row and column that the margins give it."""
     middles = []
@@ -153,11 +150,15 @@ def check_key(marks, motifs):
 
 
 def check_board(page, label, quilt, shown, width):
-    size = page.get("viewBox").split()[2:]
-    assert sorted(size) == ["190", "254"] and [page.get("width"), page.get("height")] == [f"{n}mm" for n in size]
-    assert ("landscape" in "".join(page.itertext())) == (size == ["254", "190"])
-    paper, *marks = filter(ink.visible, ink.read_marks(page))
-    assert all(is_inside(bounds([mark]), bounds([paper])) for mark in marks), "something is off the page"
+    check_paper(page)
+
+    # A wide board lies a quarter turn clockwise, so a visitor turns the paper back to read it.
+    if len(quilt) in (10, 15):
+        page = copy.copy(page)
+        page.attrib = {**page.attrib, "transform": "rotate(-90)"}
+    _, *marks = filter(ink.visible, ink.read_marks(page))
+    units = [mark.groups[-1].unit for mark in marks if is_a("text", mark)]
+    assert all(abs(unit - abs(unit)) < 1e-6 for unit in units), "some words face another way"
 
     parts = {group and group.element.get("id"): part for group, part in split_by(marks, "id").items()}
     assert set(parts) == {None, "board", "key"}

@@ -10,7 +10,7 @@ import xml.etree.ElementTree as xml
 from collections import Counter
 
 import ink
-from inspect_ink import MOTIFS, inspect
+from inspect_ink import MOTIFS, check_paper, inspect
 from read_back import SHAPES, as_grid, count_layouts, identity, read_patches, run, seams
 from read_boards import check_any_facing, check_board, fill, find_starters
 
@@ -82,6 +82,8 @@ def check(count, motifs, seed, choose):
             check_nothing_shows(page, old, change)
             if its_slip:
                 inspect(page, *SHAPES[count], {})
+            else:
+                check_paper(page)
 
         hints = f"Hints for puzzle {label}. Edges go clockwise from the top.\n{usual_hints.replace(old, new)}"
         assert run(f"{options} --hints").decode() == hints
