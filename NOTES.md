@@ -20,6 +20,7 @@
 10. A page, board or hint made with `--replace` shows nothing of the old motif, except its name in the
     words that give the change.
 11. With the same options, the cutting sheet, the slip, the boards and the hints all agree on every patch.
+12. Every page and board fits upright A4 or Letter paper at actual size.
 
 ## Other rules
 - "Exactly one quilt" means one of the size on the sheet. The patches often match in other outlines too.
@@ -43,10 +44,10 @@
   one whose first square is earliest in reading order, then its second, and so on.
 - An easy board shows all the starters, a medium one the first in reading order, and a hard one none.
   Each faces as on the slip, and the file holds nothing of any other patch.
-- A board's squares touch, and each one's name can be read off it. Its page is no larger than the cutting
-  sheet's, upright or sideways, so the 2 by 7 board comes in two parts, to cut out and tape together.
-  Each part has the puzzle's number inside its dashed line, clear of the squares, in the cutting sheet's
-  words. A sideways board says to print it in landscape.
+- A board's squares touch, and each one's name can be read off it. It has the cutting sheet's upright
+  page. The boards for 10 and 15 patches lie a quarter turn clockwise on it, words and key too.
+- The 2 by 7 board comes in two parts, to cut out and tape together. Each part has the puzzle's number
+  inside its dashed line, clear of the squares, in the cutting sheet's words.
 - A board gives the puzzle's number, patches, motifs and level, says what to do, and shows each of the
   puzzle's motifs whole, with its name. The easy one says how to finish without guessing.
 - The hints' second line says that a right quilt may face another way, and how to turn it. Then they have

@@ -47,8 +47,9 @@ Squares are named as the slip shows the quilt, with rows A to D and columns from
 its laid neighbors. The *starters* are the fewest squares from which filling sure ones finishes the quilt.
 
 - An easy board shows all the starters, a medium one the first in reading order, and a hard one none.
-- Print the board and the patches at actual size, or the patches won't fit the squares. For 10 or 15
-  patches, set the paper to landscape. The board for 14 comes in two parts, to cut out and tape together.
+- Print the board and the patches on upright paper at actual size, or the patches won't fit the squares.
+  The boards for 10 and 15 patches lie sideways on the page.
+- The board for 14 comes in two parts, to cut out and tape together.
 - Hints give the starters, and then each square as it becomes sure. They face as the slip does. On a
   hard board a visitor may have the right quilt facing another way, so they begin by saying to turn it.
 
@@ -125,7 +126,8 @@ fail, the option is refused.
   test/read_boards.py finds the starters with a search of its own, compares the hints, and measures each
   level's board, its names and its key.
 - That no hint contradicts a right quilt, however it faced, once it's turned as the hints say.
-- That each part of the long board has the puzzle's number, and that the sideways boards say "landscape".
+- That every page and board is 190 by 254 mm, with all its ink inside, and so fits upright A4 or Letter.
+- That each part of the long board has the puzzle's number.
 - That the page, boards and hints made with `--replace` agree, give the change, keep the hints' order and
   show nothing of the old motif, and that a motif the puzzle already has is refused only where it would
   spoil it. test/read_replaced.py compares them with the usual ones for every size, and tries each pair of

@@ -44,6 +44,8 @@ pub fn svg(edition: Edition, level: Level) -> Text uses nothing {
 
 fn draw(recipe: Recipe, label: Str, motifs: [Motif], board: Board) -> Text {
   format = format_of(recipe.size)
+
+  // A visitor turns the page to read a sideways board, and this is its size as it then lies.
   (width, height) = if format is :sideways {
     (page_height, page_width)
   } else {
@@ -61,23 +63,26 @@ fn draw(recipe: Recipe, label: Str, motifs: [Motif], board: Board) -> Text {
   top = (F64(instructions_height + height - key_height) - scale * F64(picture.height)) / 2.0
   content: Html = """
     <g text-anchor="middle">
-    {heading(label, format, board.level, width / 2)}<g id="board" transform="translate({rounded(left)} {rounded(top)}) scale({scale})" font-size="10" stroke-width="0.5">
+    {heading(label, board.level, width / 2)}<g id="board" transform="translate({rounded(left)} {rounded(top)}) scale({scale})" font-size="10" stroke-width="0.5">
     {picture.drawn}</g>
     {key(motifs, width / 2, height - key_height)}</g>
 
     """
 
-  page.document(recipe, width, height, content)
+  page.document(recipe, if format is :sideways { turned_clockwise(content) } else { content })
 }
 
-fn heading(label: Str, format: Format, level: Level, middle: Int) -> Html {
+fn turned_clockwise(content: Html) -> Html {
+  "<g transform=\"translate({page_width} 0) rotate(90)\">\n{content}</g>\n"
+}
+
+fn heading(label: Str, level: Level, middle: Int) -> Html {
   var lines = List<Html>()
   for at, line in instructions(level) {
     lines.push("<text x=\"{middle}\" y=\"{21 + 5 * at}\">{line}</text>\n")
   }
 
-  paper = if format is :sideways { "in landscape, " } else { "" }
-  about = "Puzzle no. {label}, {level} board. Print it {paper}at actual size."
+  about = "Puzzle no. {label}, {level} board. Print it at actual size."
 
   // With a long number and a replaced motif, this line would run off the page at its usual size.
   font_size = min(3.0, rounded(F64(2 * middle - 6) / (letter_width * F64(about.size))))

@@ -22,15 +22,16 @@ const binding = 12
 
 pub fn svg(edition: Edition, has_answer: Bool) -> Text uses nothing {
   slip: Html = if has_answer { answer_slip(edition) } else { "" }
-  document(edition.recipe, page_width, page_height, "{cutting_sheet(edition)}{slip}")
+  document(edition.recipe, "{cutting_sheet(edition)}{slip}")
 }
 
-// Returns a whole SVG file, with this on white paper.
-pub fn document(recipe: Recipe, width: Int, height: Int, content: Html) -> Text {
+// Returns a whole SVG file, with this on white paper. Every page is the same size and upright, so
+// that they all print with the same settings.
+pub fn document(recipe: Recipe, content: Html) -> Text {
   page: Html = """
-    <svg xmlns="http://www.w3.org/2000/svg" width="{width}mm" height="{height}mm" viewBox="0 0 {width} {height}" font-family="Georgia, 'DejaVu Serif', serif" font-size="3.4" fill="#3d3229">
+    <svg xmlns="http://www.w3.org/2000/svg" width="{page_width}mm" height="{page_height}mm" viewBox="0 0 {page_width} {page_height}" font-family="Georgia, 'DejaVu Serif', serif" font-size="3.4" fill="#3d3229">
     <title>Quilt Squares That Match, no. {recipe.seed}</title>
-    {drawing.fabrics}<rect width="{width}" height="{height}" fill="#fff"/>
+    {drawing.fabrics}<rect width="{page_width}" height="{page_height}" fill="#fff"/>
     {content}</svg>
 
     """
