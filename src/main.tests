@@ -230,10 +230,13 @@ test "every board has the cutting sheet's upright page, and none mentions landsc
   })
 }
 
-test "both parts of the long board say which puzzle they're for" with scenarios {
+test "both parts of the long board give its puzzle and level, and a note says what else to keep"
+    with scenarios {
+  level = each(Level.all)
   with_tool(() => {
-    printed = run_command("--board hard -p 14 -s 7").stdout
-    expect printed.count(">Puzzle no. 7 (14 patches, 5 motifs)<") == 2
+    printed = run_command("--board {level} -p 14 -s 7").stdout
+    expect printed.count(">Puzzle no. 7 (14 patches, 5 motifs), {level} board<") == 2
+    expect printed.contains(">Keep the instructions and the key beside the board.<")
   })
 }
 
