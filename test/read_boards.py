@@ -81,6 +81,10 @@ def is_a(tag, mark):
     return ink.tag(mark.groups[-1].element) == tag
 
 
+def is_dashed(mark):
+    return mark.style["stroke-dasharray"] != "none"
+
+
 def middle(box):
     return complex(box[0] + box[2], box[1] + box[3]) / 2
 
@@ -108,7 +112,7 @@ def read_squares(marks, width):
 
 def check_parts(marks, squares, width):
     """Checks that the squares touch, once the parts of a long board are cut out and joined."""
-    cuts = [mark.outlines[0] for mark in marks if mark.style["stroke-dasharray"] != "none"]
+    cuts = [mark.outlines[0] for mark in marks if is_dashed(mark)]
     assert len(cuts) == (2 if len(squares) == 14 else 0)
     shift = 0
     if cuts:
@@ -119,7 +123,7 @@ def check_parts(marks, squares, width):
         assert not overlap(*boxes)
         for text, at in [*words(marks), *((name(square), at) for square, at in squares.items())]:
             is_cut_out = any(is_inside((at.real, at.imag) * 2, box) for box in boxes)
-            assert is_cut_out != ("tape them together, column 4 to column 5" in text)
+            assert is_cut_out != ("tape them together, column 4 to column 5" in text or text.startswith("Keep "))
         assert any("tape" in text for text, _ in words(marks))
 
     for (row, column), at in squares.items():
@@ -127,15 +131,35 @@ def check_parts(marks, squares, width):
         assert abs(joined - squares[0, 0] - width * complex(column, row)) < 1e-6, "squares don't touch"
 
 
-def check_numbers(marks, label):
-    """Checks that each part to cut out has the puzzle's number, whole and clear of all else."""
-    cuts = [mark for mark in marks if mark.style["stroke-dasharray"] != "none"]
-    numbers = [mark for mark in marks if mark.groups[-1].element.text == f"Puzzle {label}"]
-    others = [mark for mark in marks if mark not in cuts + numbers]
-    for cut, number in zip(cuts, numbers, strict=True):
-        corner, _, opposite, *_ = cut.outlines[0]
-        assert is_inside(bounds([number]), (corner.real, corner.imag, opposite.real, opposite.imag))
-        assert not any(overlap(bounds([number]), bounds([mark])) for mark in others)
+def check_nothing_is_lost(parts, label, level):
+    """Checks that cutting out a board leaves the visitor all that an uncut one would give."""
+    cuts = [bounds([mark]) for mark in parts["board"] if is_dashed(mark)]
+    if not cuts:
+        return
+
+    note = " ".join(text for text, _ in words(parts["board"]) if text.startswith("Keep ") and "beside the board" in text)
+    for needed, marks in ("instructions", parts[None]), ("key", parts["key"]):
+        assert needed in note or any(is_inside(bounds(marks), cut) for cut in cuts), f"cutting loses the {needed}"
+
+    for cut in cuts:
+        inside = [text for text, _ in words(mark for mark in parts["board"] if is_inside(bounds([mark]), cut))]
+        assert f"Puzzle {label}, {level} board" in inside, "a part doesn't give its number and level"
+
+
+def check_words_are_clear(marks):
+    """Checks that no line of words touches other words, a square or a dashed line."""
+    obstacles = []
+    for mark in marks:
+        if is_dashed(mark):
+            [line] = mark.outlines
+            obstacles += [(mark, bounds([mark._replace(outlines=[ends])])) for ends in zip(line, line[1:])]
+        else:
+            obstacles.append((mark, bounds([mark])))
+
+    for mark in marks:
+        if is_a("text", mark) and " " in (text := mark.groups[-1].element.text):
+            box = bounds([mark])
+            assert not any(overlap(box, its_box) for other, its_box in obstacles if other is not mark), text
 
 
 def check_key(marks, motifs):
@@ -149,7 +173,7 @@ def check_key(marks, motifs):
     assert sorted(shown) == sorted(motifs)
 
 
-def check_board(page, label, quilt, shown, width):
+def check_board(page, label, level, quilt, shown, width):
     check_paper(page)
 
     # A wide board lies a quarter turn clockwise, so a visitor turns the paper back to read it.
@@ -169,7 +193,8 @@ def check_board(page, label, quilt, shown, width):
     squares = read_squares(lines, width)
     assert set(squares) == set(quilt)
     check_parts(lines, squares, width)
-    check_numbers(lines, label)
+    check_words_are_clear(parts[None] + lines)
+    check_nothing_is_lost({**parts, "board": lines}, label, level)
 
     # Each square has its starter or its name, and the file has no half of any other patch.
     patches = read_patches(page)
@@ -198,7 +223,7 @@ def check(count, motifs, seed):
     for level, shown in ("easy", starters), ("medium", starters[:1]), ("hard", []):
         page = xml.fromstring(run(f"{options} --board {level}"))
         assert f"{label}, {level} board" in "".join(page.itertext())
-        check_board(page, label, quilt, shown, cut_out[0].width)
+        check_board(page, label, level, quilt, shown, cut_out[0].width)
 
 
 if __name__ == "__main__":

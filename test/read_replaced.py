@@ -92,7 +92,7 @@ def check(count, motifs, seed, choose):
         for level, shown in ("easy", starters), ("medium", starters[:1]), ("hard", []):
             page = xml.fromstring(run(f"{options} --board {level}"))
             assert f"{label}, {level} board" in "".join(page.itertext())
-            check_board(page, label, as_grid(slip), shown, cut_out[0].width)
+            check_board(page, label, level, as_grid(slip), shown, cut_out[0].width)
             check_nothing_shows(page, old, change)
 
     return faults
@@ -111,6 +111,9 @@ if __name__ == "__main__":
     # A motif that the puzzle lacks is never refused, and the longest words fit on every page.
     for count in SHAPES:
         assert check(count, 5, 2**64 - 1, longest_names) == [None]
+
+    # The long board's parts have the least room, and no label is longer than this one.
+    assert check(14, 5, 2**64 - 2, lambda _: [("house", "heart")]) == [None]
 
     # One that it has is refused just when there's a fault. These puzzles have every kind, and none.
     faults = Counter()
