@@ -46,8 +46,10 @@
   Each faces as on the slip, and the file holds nothing of any other patch.
 - A board's squares touch, and each one's name can be read off it. It has the cutting sheet's upright
   page. The boards for 10 and 15 patches lie a quarter turn clockwise on it, words and key too.
-- The 2 by 7 board comes in two parts, to cut out and tape together. Each part has the puzzle's number
-  inside its dashed line, clear of the squares, in the cutting sheet's words.
+- The 2 by 7 board comes in two parts, to cut out and tape together. The note on taping also says to keep
+  the instructions and key beside the board. Each part has the puzzle's number, in the cutting sheet's
+  words, and the level, inside its dashed line. These words are clear of the squares and lines, so a long
+  number may be in smaller type.
 - A board gives the puzzle's number, patches, motifs and level, says what to do, and shows each of the
   puzzle's motifs whole, with its name. The easy one says how to finish without guessing.
 - The hints' second line says that a right quilt may face another way, and how to turn it. Then they have

@@ -49,7 +49,7 @@ its laid neighbors. The *starters* are the fewest squares from which filling sur
 - An easy board shows all the starters, a medium one the first in reading order, and a hard one none.
 - Print the board and the patches on upright paper at actual size, or the patches won't fit the squares.
   The boards for 10 and 15 patches lie sideways on the page.
-- The board for 14 comes in two parts, to cut out and tape together.
+- The board for 14 comes in two parts, to cut out and tape together. Keep its instructions and key beside it.
 - Hints give the starters, and then each square as it becomes sure. They face as the slip does. On a
   hard board a visitor may have the right quilt facing another way, so they begin by saying to turn it.
 
@@ -127,7 +127,8 @@ fail, the option is refused.
   level's board, its names and its key.
 - That no hint contradicts a right quilt, however it faced, once it's turned as the hints say.
 - That every page and board is 190 by 254 mm, with all its ink inside, and so fits upright A4 or Letter.
-- That each part of the long board has the puzzle's number.
+- That each part of the long board has the puzzle's number and level, and that its note says what else to
+  keep. Those words are clear of the squares and lines, going by a generous width for each letter.
 - That the page, boards and hints made with `--replace` agree, give the change, keep the hints' order and
   show nothing of the old motif, and that a motif the puzzle already has is refused only where it would
   spoil it. test/read_replaced.py compares them with the usual ones for every size, and tries each pair of

@@ -34,8 +34,8 @@ const margin = 14
 // Room between two parts for the note on joining them, in the same units.
 const parts_gap = 24
 
-// Room below a part's squares for the puzzle's number, in the same units.
-const number_height = 12
+// Room below a part's squares for the puzzle's number and level, in the same units.
+const title_height = 12
 
 pub fn svg(edition: Edition, level: Level) -> Text uses nothing {
   motifs = Motif.all.filter(motif => has_motif(edition.puzzle.sheet.patches, motif))
@@ -44,6 +44,7 @@ pub fn svg(edition: Edition, level: Level) -> Text uses nothing {
 
 fn draw(recipe: Recipe, label: Str, motifs: [Motif], board: Board) -> Text {
   format = format_of(recipe.size)
+  title = "Puzzle no. {label}, {board.level} board"
 
   // A visitor turns the page to read a sideways board, and this is its size as it then lies.
   (width, height) = if format is :sideways {
@@ -53,7 +54,7 @@ fn draw(recipe: Recipe, label: Str, motifs: [Motif], board: Board) -> Text {
   }
 
   picture = if format is :two_parts {
-    two_parts(board, label)
+    two_parts(board, title)
   } else {
     part(board, 0, board.columns)
   }
@@ -63,7 +64,7 @@ fn draw(recipe: Recipe, label: Str, motifs: [Motif], board: Board) -> Text {
   top = (F64(instructions_height + height - key_height) - scale * F64(picture.height)) / 2.0
   content: Html = """
     <g text-anchor="middle">
-    {heading(label, board.level, width / 2)}<g id="board" transform="translate({rounded(left)} {rounded(top)}) scale({scale})" font-size="10" stroke-width="0.5">
+    {heading(title, board.level, width / 2)}<g id="board" transform="translate({rounded(left)} {rounded(top)}) scale({scale})" font-size="10" stroke-width="0.5">
     {picture.drawn}</g>
     {key(motifs, width / 2, height - key_height)}</g>
 
@@ -76,21 +77,24 @@ fn turned_clockwise(content: Html) -> Html {
   "<g transform=\"translate({page_width} 0) rotate(90)\">\n{content}</g>\n"
 }
 
-fn heading(label: Str, level: Level, middle: Int) -> Html {
+fn heading(title: Str, level: Level, middle: Int) -> Html {
   var lines = List<Html>()
   for at, line in instructions(level) {
     lines.push("<text x=\"{middle}\" y=\"{21 + 5 * at}\">{line}</text>\n")
   }
 
-  about = "Puzzle no. {label}, {level} board. Print it at actual size."
-
-  // With a long number and a replaced motif, this line would run off the page at its usual size.
-  font_size = min(3.0, rounded(F64(2 * middle - 6) / (letter_width * F64(about.size))))
+  about = "{title}. Print it at actual size."
+  font_size = font_size_to_fit(about, 2 * middle - 6, usual: 3.0)
   """
     <text x="{middle}" y="9" font-size="7.5" fill="#841a2a">Quilt Squares That Match</text>
     <text x="{middle}" y="15" font-size="{font_size}">{about}</text>
     {lines}
     """
+}
+
+// With a long number and a replaced motif, a line may be too wide at its usual size.
+fn font_size_to_fit(line: Str, width: Int, usual: F64) -> F64 {
+  min(usual, rounded(F64(width) / (letter_width * F64(line.size))))
 }
 
 fn instructions(level: Level) -> List<Text> {
@@ -147,15 +151,18 @@ fn draw_square(board: Board, square: Size, x: Int, y: Int) -> Html {
 
 // Draws the left part above the right one. Each is cut with its margin, except along the join,
 // where the squares have to touch.
-fn two_parts(board: Board, label: Str) -> Picture {
+fn two_parts(board: Board, title: Str) -> Picture {
   join = board.columns.ceil_div(2)
   (left, right) = (part(board, 0, join), part(board, join, board.columns))
-  cut_height = left.height + number_height
+  cut_height = left.height + title_height
   drawn: Html = """
-    {left.drawn}{number_below(left, label)}{cutting_line(-margin, left.width + margin, cut_height)}
-    <text x="{left.width / 2}" y="{cut_height + 15}" font-size="8" fill="#841a2a">Cut out both parts on the dashed lines, and tape them together, column {join} to column {join + 1}.</text>
+    {left.drawn}{title_below(left, title)}{cutting_line(-margin, left.width + margin, cut_height)}
+    <g font-size="8" fill="#841a2a">
+    <text x="{left.width / 2}" y="{cut_height + 9}">Cut out both parts on the dashed lines, and tape them together, column {join} to column {join + 1}.</text>
+    <text x="{left.width / 2}" y="{cut_height + 20}">Keep the instructions and the key beside the board.</text>
+    </g>
     <g transform="translate(0 {cut_height + parts_gap})">
-    {right.drawn}{number_below(right, label)}{cutting_line(0, right.width + margin, cut_height)}
+    {right.drawn}{title_below(right, title)}{cutting_line(0, right.width + margin, cut_height)}
     </g>
 
     """
@@ -163,9 +170,10 @@ fn two_parts(board: Board, label: Str) -> Picture {
   Picture { width: left.width, height: 2 * cut_height + parts_gap, drawn }
 }
 
-// The heading is cut away, so each part has to say which puzzle it's for.
-fn number_below(picture: Picture, label: Str) -> Html {
-  "<text x=\"{picture.width / 2}\" y=\"{picture.height + 8}\" font-size=\"6.5\">Puzzle no. {label}</text>\n"
+// The heading is cut away, so each part has to say which puzzle and level it's for.
+fn title_below(picture: Picture, title: Str) -> Html {
+  font_size = font_size_to_fit(title, picture.width - 8, usual: 6.5)
+  "<text x=\"{picture.width / 2}\" y=\"{picture.height + 8}\" font-size=\"{font_size}\">{title}</text>\n"
 }
 
 fn cutting_line(left: Int, width: Int, height: Int) -> Html {
