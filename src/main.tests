@@ -152,6 +152,31 @@ test "hints for an oblong quilt name its squares as the slip shows them" with sc
   })
 }
 
+test "hints for a wide board name its squares as its words face" with scenarios {
+  with_tool(() => {
+    expect run_command("--hints -p 15 -s 7").stdout == """
+      Hints for puzzle no. 7 (15 patches, 6 motifs). Edges go clockwise from the top.
+      A right quilt may face another way. First turn it until one of its patches faces as below.
+      Start A1: tree bottom, heart bottom, house top, house bottom
+      Start A3: tulip bottom, star top, boat top, house top
+      Start B4: tulip bottom, house top, house bottom, boat top
+      Then A2: star top, house bottom, tulip top, heart top
+      Then A4: boat bottom, boat top, tulip top, star bottom
+      Then B3: boat bottom, boat bottom, heart top, tree bottom
+      Then B2: tulip bottom, tree top, boat bottom, heart bottom
+      Then B1: house bottom, heart top, tulip bottom, boat top
+      Then C4: house top, tree bottom, star bottom, tree bottom
+      Then C3: heart bottom, tree top, tree top, star bottom
+      Then C2: boat top, star top, tulip bottom, tree bottom
+      Then C1: tulip top, tree top, house bottom, boat top
+      Then B5: tulip top, boat bottom, star top, house bottom
+      Then A5: heart bottom, tulip top, tulip bottom, boat bottom
+      Then C5: star bottom, star top, star top, tree top
+
+      """
+  })
+}
+
 test "hints for the largest quilt reach row D" with scenarios {
   with_tool(() => {
     expect run_command("--hints -p 16 -s 2027").stdout == """
@@ -344,11 +369,59 @@ test "refuses a replacement that would spoil the puzzle, and names the motifs th
   })
 }
 
-test "hints keep their order when two motifs become one" with scenarios {
+test "when two motifs become one, each hint waits until its square is sure" with scenarios {
   with_tool(() => {
-    (_, usual) = run_command("--hints -m 6 -s 0").stdout.cut('\n')
-    (_, changed) = run_command("--hints -m 6 -s 0 --replace house=star").stdout.cut('\n')
-    expect changed is some(lines) and usual?.replace("house", "star") == lines
+    expect run_command("--hints -m 6 -s 0 --replace house=star").stdout == """
+      Hints for puzzle no. 0 (9 patches, 6 motifs, star for house). Edges go clockwise from the top.
+      A right quilt may face another way. First turn it until one of its patches faces as below.
+      Start A1: heart top, heart bottom, tulip top, tree top
+      Start B3: star bottom, tree top, star top, tulip bottom
+      Then B2: boat top, tulip top, star bottom, tree top
+      Then A2: heart top, heart bottom, boat bottom, heart top
+      Then A3: star bottom, tree bottom, star top, heart top
+      Then B1: tulip bottom, tree bottom, star bottom, boat bottom
+      Then C3: star bottom, tulip bottom, heart top, tree bottom
+      Then C2: star top, tree top, heart bottom, boat bottom
+      Then C1: star top, boat top, tulip bottom, tree top
+
+      """
+
+    expect run_command("--hints -m 6 -s 3 --replace heart=tree").stdout == """
+      Hints for puzzle no. 3 (9 patches, 6 motifs, tree for heart). Edges go clockwise from the top.
+      A right quilt may face another way. First turn it until one of its patches faces as below.
+      Start A1: house bottom, tulip top, boat bottom, house bottom
+      Start A3: house bottom, tree bottom, tulip top, boat top
+      Then A2: tree bottom, boat bottom, house bottom, tulip bottom
+      Then B3: tulip bottom, star top, tree bottom, star top
+      Then B2: house top, star bottom, star top, tree top
+      Then B1: boat top, tree bottom, tree bottom, tree bottom
+      Then C2: star bottom, tree top, tree bottom, house bottom
+      Then C3: tree top, house top, boat bottom, tree bottom
+      Then C1: tree top, house top, tree bottom, boat top
+
+      """
+
+    expect run_command("--hints -p 16 -s 3 --replace star=tree").stdout == """
+      Hints for puzzle no. 3 (16 patches, 6 motifs, tree for star). Edges go clockwise from the top.
+      A right quilt may face another way. First turn it until one of its patches faces as below.
+      Start A1: house bottom, tulip top, tulip top, boat bottom
+      Start A2: house top, boat top, house top, tulip bottom
+      Start A4: house bottom, heart bottom, tulip top, tree bottom
+      Start C3: tree top, tree top, tulip top, tree top
+      Then A3: house top, tree top, house top, boat bottom
+      Then B3: house bottom, tree top, tree bottom, boat top
+      Then B2: house bottom, boat bottom, house bottom, heart top
+      Then B1: tulip bottom, heart bottom, heart bottom, tulip bottom
+      Then B4: tulip bottom, tree top, heart top, tree bottom
+      Then C2: house top, tree bottom, tree bottom, boat bottom
+      Then C1: heart top, boat top, tree bottom, tree top
+      Then C4: heart bottom, house top, boat bottom, tree bottom
+      Then D4: boat top, tulip bottom, tree top, tree top
+      Then D3: tulip bottom, tree bottom, tree top, heart bottom
+      Then D2: tree top, heart top, house top, house top
+      Then D1: tree top, house bottom, tulip top, tree top
+
+      """
   })
 }
 
