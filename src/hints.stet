@@ -1,27 +1,38 @@
 // Writes the hints that a host reads out, one for each square.
 import ./editions { Edition }
 import ./patches { Patch, Side }
-import ./squares { Quilt }
-import ./starters
+import ./squares { Quilt, Square }
+import ./starters { are_the_starters, covers, follows_from, takes_the_first }
 
 pub fn text(edition: Edition) -> Text uses nothing {
   quilt = Quilt.of(edition.puzzle)
-
-  // The hints keep the original's order, even if making two motifs one would change it.
-  original = Quilt.of(edition.original)
-  given = starters.find(original)
+  (given, order) = starters_and_order(edition)
   var lines = """
     Hints for puzzle no. {edition.label()}. Edges go clockwise from the top.
     A right quilt may face another way. First turn it until one of its patches faces as below.
 
     """
 
-  for at, square in starters.fill(original, given) {
+  for at, square in order {
     word = if at < given.size { "Start" } else { "Then" }
     lines.add("{word} {squares.name(quilt.columns, square)}: {edges(quilt.patches[square])}\n")
   }
 
   lines
+}
+
+fn starters_and_order(edition: Edition) -> (List<Square>, List<Square>) {
+  // For the patches that the visitor holds, each square has one hint: the starters, and then each
+  // time the first square that's sure.
+  spec printed = Quilt.of(edition.puzzle)
+  claim are_the_starters(printed, result.0) and follows_from(printed, result.0, result.1)
+  claim takes_the_first(printed, result.0.size, result.1)
+  claim covers(printed, result.1) and result.1.all_distinct(square => square)
+
+  // The hints keep the original's order, even if making two motifs one would change it.
+  original = Quilt.of(edition.original)
+  given = starters.find(original)
+  (given, starters.fill(original, given))
 }
 
 fn edges(patch: Patch) -> Text {

@@ -205,6 +205,14 @@ def check_board(page, label, level, quilt, shown, width):
         assert [patch.edges for patch in drawn] + named == [quilt[square] if square in shown else name(square)]
 
 
+def hints_for(label, quilt, starters, order):
+    hints = [f"Hints for puzzle {label}. Edges go clockwise from the top.\n{TURN_FIRST}\n"]
+    for square in order:
+        edges = ", ".join(f"{motif[1:]} {end}" for motif, end in quilt[square])
+        hints.append(f"{'Start' if square in starters else 'Then'} {name(square)}: {edges}\n")
+    return "".join(hints)
+
+
 def check(count, motifs, seed):
     options = f"-p {count} -m {motifs} -s {seed}"
     label = f"no. {seed} ({count} patches, {motifs} motifs)"
@@ -213,12 +221,9 @@ def check(count, motifs, seed):
     cut_out, quilt = read_patches(parts["cutting-sheet"]), as_grid(read_patches(parts["answer"]))
     starters, order = find_starters(quilt, [patch.edges for patch in cut_out])
 
-    check_any_facing(run(f"{options} --hints").decode(), quilt)
-    hints = [f"Hints for puzzle {label}. Edges go clockwise from the top.\n{TURN_FIRST}\n"]
-    for square in order:
-        edges = ", ".join(f"{motif[1:]} {end}" for motif, end in quilt[square])
-        hints.append(f"{'Start' if square in starters else 'Then'} {name(square)}: {edges}\n")
-    assert run(f"{options} --hints").decode() == "".join(hints)
+    hints = run(f"{options} --hints").decode()
+    assert hints == hints_for(label, quilt, starters, order)
+    check_any_facing(hints, quilt)
 
     for level, shown in ("easy", starters), ("medium", starters[:1]), ("hard", []):
         page = xml.fromstring(run(f"{options} --board {level}"))

@@ -12,7 +12,7 @@ from collections import Counter
 import ink
 from inspect_ink import MOTIFS, check_paper, inspect
 from read_back import SHAPES, as_grid, count_layouts, identity, read_patches, run, seams
-from read_boards import check_any_facing, check_board, fill, find_starters
+from read_boards import check_any_facing, check_board, fill, find_starters, hints_for
 
 OUTPUTS = ["", "--no-answer", "--hints", "--board easy", "--board medium", "--board hard"]
 
@@ -58,8 +58,7 @@ def check(count, motifs, seed, choose):
     """Checks each (old, new) that `choose` makes of the puzzle's motifs. Returns their faults."""
     usual = f"-p {count} -m {motifs} -s {seed}"
     _, usual_cut_out, usual_slip = read_page(usual)
-    starters, _ = find_starters(as_grid(usual_slip), [patch.edges for patch in usual_cut_out])
-    _, usual_hints = run(f"{usual} --hints").decode().split("\n", 1)
+    starters, usual_order = find_starters(as_grid(usual_slip), [patch.edges for patch in usual_cut_out])
 
     faults = []
     for old, new in choose(motifs_of(usual_cut_out)):
@@ -85,14 +84,18 @@ def check(count, motifs, seed, choose):
             else:
                 check_paper(page)
 
-        hints = f"Hints for puzzle {label}. Edges go clockwise from the top.\n{usual_hints.replace(old, new)}"
-        assert run(f"{options} --hints").decode() == hints
-        check_any_facing(hints, as_grid(slip))
+        # The hints go by the patches as they're printed. A spare motif leaves their order alone.
+        quilt = as_grid(slip)
+        order = list(fill({square: quilt[square] for square in starters}, [p.edges for p in cut_out], sorted(quilt)))
+        assert order == usual_order or new in motifs_of(usual_cut_out)
+        hints = run(f"{options} --hints").decode()
+        assert hints == hints_for(label, quilt, starters, order), "a hint isn't the first sure square"
+        check_any_facing(hints, quilt)
 
         for level, shown in ("easy", starters), ("medium", starters[:1]), ("hard", []):
             page = xml.fromstring(run(f"{options} --board {level}"))
             assert f"{label}, {level} board" in "".join(page.itertext())
-            check_board(page, label, level, as_grid(slip), shown, cut_out[0].width)
+            check_board(page, label, level, quilt, shown, cut_out[0].width)
             check_nothing_shows(page, old, change)
 
     return faults
