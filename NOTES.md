@@ -21,6 +21,8 @@
     words that give the change.
 11. With the same options, the cutting sheet, the slip, the boards and the hints all agree on every patch.
 12. Every page and board fits upright A4 or Letter paper at actual size.
+13. Each "Then" hint is the first sure square at its turn, for the patches that the visitor holds, with
+    or without `--replace`.
 
 ## Other rules
 - "Exactly one quilt" means one of the size on the sheet. The patches often match in other outlines too.
@@ -58,8 +60,8 @@
 - `--board` and `--hints` each need `--seed`, and can't be used together. `--hints` refuses `--no-answer`,
   and a board ignores it. A refusal names the options at fault.
 - `--replace OLD=NEW` draws NEW wherever the puzzle has OLD, top for top and bottom for bottom. Each patch
-  keeps its size, place and facing, and the starters and the order of the hints stay. If the puzzle has no
-  OLD, the output is just as without the option.
+  keeps its size, place and facing, and the starters stay. So does the order of the hints, unless the
+  puzzle already had NEW. If the puzzle has no OLD, the output is just as without the option.
 - Wherever a page, board or hint gives the counts of patches and motifs, it adds the change, as in "star
   for tulip". The summary on standard error doesn't.
 - `--replace` needs `--seed`, takes two different motifs in lower case, and can be given just once.
@@ -68,4 +70,4 @@
   no longer finish the quilt. The page, the boards and the hints are refused alike, with exit code 2, so
   that every handout has its boards. The message names the motifs that the puzzle doesn't have.
 - If it has both and isn't refused, the count of motifs is still the one to ask for, though one fewer is
-  drawn. The hints keep their order, even if a square is then no longer sure at its turn.
+  drawn.

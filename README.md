@@ -56,14 +56,14 @@ its laid neighbors. The *starters* are the fewest squares from which filling sur
 ## Another motif
 
 `--replace tulip=star` makes the same puzzle with stars where it had tulips. The motifs are heart, house,
-tree, star, tulip and boat. The patches, the starters and the order of the hints stay where they were. If
-the puzzle has no tulips, nothing changes.
+tree, star, tulip and boat. The patches and the starters stay where they were. If the puzzle has no tulips,
+nothing changes.
 
 A motif that the puzzle doesn't have always works. With one that it has, halves that didn't match now do,
 and that's usually refused: it would make a second quilt, two patches alike, a whole motif across a gap on
 the cutting sheet, or an easy board that needs a guess. So to keep a motif spare, choose a puzzle with 4 or
 5 motifs. Those with 15 or 16 patches have all six by default. Where it isn't refused, the page still gives
-the count of motifs to ask for, and a hint may come before its square is sure.
+the count of motifs to ask for, and the hints may come in another order, since fewer squares are sure.
 
 ## How sure it is
 
@@ -101,8 +101,7 @@ fail, the option is refused.
 - The quilt can be finished from the starters by filling only sure squares. It can't from any smaller set,
   in any order, and ties go to the set that's earliest in reading order.
 - The order for the hints has every square once: the starters, and then each time the first that's sure.
-  That's before any motif is replaced. If the new motif is one that the puzzle already has, a hint may come
-  before its square is sure.
+  That's for the patches as they're printed, with or without `--replace`.
 - The patches that are chosen for a board are its level's starters, and no others.
 - Replacing a motif changes just its halves, top for top and bottom for bottom, and leaves none of them.
   Each patch keeps its place and facing on the sheet and in the answer. If the puzzle has no such motif,
@@ -129,10 +128,10 @@ fail, the option is refused.
 - That every page and board is 190 by 254 mm, with all its ink inside, and so fits upright A4 or Letter.
 - That each part of the long board has the puzzle's number and level, and that its note says what else to
   keep. Those words are clear of the squares and lines, going by a generous width for each letter.
-- That the page, boards and hints made with `--replace` agree, give the change, keep the hints' order and
-  show nothing of the old motif, and that a motif the puzzle already has is refused only where it would
-  spoil it. test/read_replaced.py compares them with the usual ones for every size, and tries each pair of
-  motifs in five puzzles with a search of its own.
+- That the page, boards and hints made with `--replace` agree, give the change and show nothing of the old
+  motif, that a spare motif keeps the hints' order, and that a motif the puzzle already has is refused only
+  where it would spoil it. test/read_replaced.py compares them with the usual ones for every size, and tries
+  each pair of motifs in five puzzles with a search of its own.
 - That a file is saved whole or not at all.
 
 Whether a heart looks like a heart was checked by eye. The scripts need Python 3.10 or later.

@@ -6,7 +6,7 @@ import ./starters
 
 pub type Edition {
   pub readonly recipe: Recipe,
-  pub readonly original: Puzzle,           // as the recipe makes it
+  original: Puzzle,                        // as the recipe makes it, which no output may go by
   pub readonly replacement: Replacement?,  // none if no edge has changed
   pub readonly puzzle: Puzzle,             // as it's drawn
 }

@@ -29,10 +29,9 @@ fn starters_and_order(edition: Edition) -> (List<Square>, List<Square>) {
   claim takes_the_first(printed, result.0.size, result.1)
   claim covers(printed, result.1) and result.1.all_distinct(square => square)
 
-  // The hints keep the original's order, even if making two motifs one would change it.
-  original = Quilt.of(edition.original)
-  given = starters.find(original)
-  (given, starters.fill(original, given))
+  quilt = Quilt.of(edition.puzzle)
+  given = starters.find(quilt)
+  (given, starters.fill(quilt, given))
 }
 
 fn edges(patch: Patch) -> Text {
