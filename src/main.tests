@@ -361,11 +361,25 @@ test "refuses a replacement that would spoil the puzzle, and names the motifs th
   with_tool(() => {
     refused = run_command(options)
     expect refused.exit_code == 2 and refused.stdout == ""
-    expect refused.stderr.contains(
-      "--replace tulip=boat would spoil this puzzle, which already has the boat. Try heart or star"
-    )
+    expect refused.stderr
+      == "quilt: --replace tulip=boat would spoil this puzzle, which already has the boat. Try heart or star (see --help)\n"
     expect run_command("{options} -o old.svg") == refused
     expect read_file("old.svg") == "old"
+  })
+}
+
+test "a refusal lists the motifs that would work, if the puzzle has all six" with scenarios {
+  (options, advice) = each(
+    ("-p 16 -s 2027 --replace tulip=star", "none. Choose a puzzle with 4 or 5 motifs."),
+    ("-p 16 -s 10 --replace tulip=star", "house."),
+    ("-m 6 -s 0 --replace tulip=house --hints", "heart, tree, star, boat."),
+  )
+
+  with_tool(() => {
+    refused = run_command(options)
+    expect refused.exit_code == 2 and refused.stdout == ""
+    expect refused.stderr.contains("would spoil this puzzle, which already has the")
+    expect refused.stderr.ends_with("\nMotifs that would work: {advice}\n")
   })
 }
 
