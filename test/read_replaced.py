@@ -49,6 +49,18 @@ def first_fault(cut_out, quilt, starters):
     return None
 
 
+def check_advice(message, usual, old, used, accepted):
+    """Checks that a refusal says what to do next, and that each motif which it suggests is accepted."""
+    if spare := [motif[1:] for motif in MOTIFS if motif[1:] not in used]:
+        advice = f". Try {' or '.join(spare)} (see --help)"
+    else:
+        advice = f"\nMotifs that would work: {', '.join(accepted) or 'none. Choose a puzzle with 4 or 5 motifs'}."
+    assert message.endswith(f"{advice}\n"), "a refusal doesn't say what would work"
+
+    for new in spare or accepted:
+        run(f"{usual} --replace {old}={new}")
+
+
 def check_nothing_shows(page, old, change):
     assert not any(group.element.get("id") == old for mark in ink.read_marks(page) for group in mark.groups[1:])
     assert old not in "".join(page.itertext()).replace(change, "")
@@ -59,16 +71,25 @@ def check(count, motifs, seed, choose):
     usual = f"-p {count} -m {motifs} -s {seed}"
     _, usual_cut_out, usual_slip = read_page(usual)
     starters, usual_order = find_starters(as_grid(usual_slip), [patch.edges for patch in usual_cut_out])
+    used = motifs_of(usual_cut_out)
+
+    def fault(old, new):
+        return first_fault(replaced(usual_cut_out, old, new), as_grid(replaced(usual_slip, old, new)), starters)
 
     faults = []
-    for old, new in choose(motifs_of(usual_cut_out)):
+    for old, new in choose(used):
         options = f"{usual} --replace {old}={new}"
         cut_out, slip = replaced(usual_cut_out, old, new), replaced(usual_slip, old, new)
-        faults.append(first_fault(cut_out, as_grid(slip), starters))
+        faults.append(fault(old, new))
         if faults[-1]:
+            messages = set()
             for output in OUTPUTS:
                 refused = subprocess.run([os.environ["PROGRAM"], *f"{options} {output}".split()], capture_output=True)
                 assert (refused.returncode, refused.stdout) == (2, b"") and b"--replace" in refused.stderr
+                messages.add(refused.stderr.decode())
+            [message] = messages
+            accepted = [motif[1:] for motif in MOTIFS if motif[1:] != old and not fault(old, motif[1:])]
+            check_advice(message, usual, old, used, accepted)
             continue
 
         change = f"{new} for {old}"
@@ -87,7 +108,7 @@ def check(count, motifs, seed, choose):
         # The hints go by the patches as they're printed. A spare motif leaves their order alone.
         quilt = as_grid(slip)
         order = list(fill({square: quilt[square] for square in starters}, [p.edges for p in cut_out], sorted(quilt)))
-        assert order == usual_order or new in motifs_of(usual_cut_out)
+        assert order == usual_order or new in used
         hints = run(f"{options} --hints").decode()
         assert hints == hints_for(label, quilt, starters, order), "a hint isn't the first sure square"
         check_any_facing(hints, quilt)
