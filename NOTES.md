@@ -1,10 +1,7 @@
 # Notes
 
 ## Open questions
-- What should `--replace` do when the puzzle already has NEW? The ticket doesn't say. Two motifs then
-  become one, which usually breaks rule 2, 3, 4 or 7, and swapping the two would break rule 10. For now
-  it's refused where it would break a rule, and done where it wouldn't. So a puzzle with all six motifs,
-  the default for 15 and 16 patches, can seldom be changed. A seventh motif would mend that.
+None.
 
 ## Rules that must always hold
 1. The patches that I cut out can be made into a quilt in which every inner edge completes a motif.
@@ -23,6 +20,7 @@
 12. Every page and board fits upright A4 or Letter paper at actual size.
 13. Each "Then" hint is the first sure square at its turn, for the patches that the visitor holds, with
     or without `--replace`.
+14. A motif that a refusal suggests is never refused itself.
 
 ## Other rules
 - "Exactly one quilt" means one of the size on the sheet. The patches often match in other outlines too.
@@ -68,6 +66,9 @@
 - If the puzzle has both OLD and NEW, `--replace` is refused when the patches would make a second quilt,
   two would be the same, a motif would be whole across a gap on the cutting sheet, or the starters would
   no longer finish the quilt. The page, the boards and the hints are refused alike, with exit code 2, so
-  that every handout has its boards. The message names the motifs that the puzzle doesn't have.
+  that every handout has its boards.
+- That refusal names the motifs that the puzzle doesn't have. If it has all six, a second line lists each
+  that would be accepted in place of OLD, in the order heart, house, tree, star, tulip, boat. If none
+  would, it says to choose a puzzle with 4 or 5 motifs. There's to be no seventh motif.
 - If it has both and isn't refused, the count of motifs is still the one to ask for, though one fewer is
   drawn.

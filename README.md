@@ -49,7 +49,8 @@ its laid neighbors. The *starters* are the fewest squares from which filling sur
 - An easy board shows all the starters, a medium one the first in reading order, and a hard one none.
 - Print the board and the patches on upright paper at actual size, or the patches won't fit the squares.
   The boards for 10 and 15 patches lie sideways on the page.
-- The board for 14 comes in two parts, to cut out and tape together. Keep its instructions and key beside it.
+- The board for 14 comes in two parts, to cut out and tape together. Keep its instructions and key
+  beside it.
 - Hints give the starters, and then each square as it becomes sure. They face as the slip does. On a
   hard board a visitor may have the right quilt facing another way, so they begin by saying to turn it.
 
@@ -64,6 +65,9 @@ and that's usually refused: it would make a second quilt, two patches alike, a w
 the cutting sheet, or an easy board that needs a guess. So to keep a motif spare, choose a puzzle with 4 or
 5 motifs. Those with 15 or 16 patches have all six by default. Where it isn't refused, the page still gives
 the count of motifs to ask for, and the hints may come in another order, since fewer squares are sure.
+
+A refusal names the spare motifs. If the puzzle has all six, it lists those that would work, or says that
+none would.
 
 ## How sure it is
 
@@ -107,6 +111,7 @@ fail, the option is refused.
   Each patch keeps its place and facing on the sheet and in the answer. If the puzzle has no such motif,
   nothing changes.
 - A new motif that the puzzle doesn't have is never refused, and leaves the starters on the same squares.
+- Nor is one refused that's on the list of motifs that would work.
 
 **Only tested:**
 - That a puzzle is always found, and passes the check.
@@ -132,6 +137,8 @@ fail, the option is refused.
   motif, that a spare motif keeps the hints' order, and that a motif the puzzle already has is refused only
   where it would spoil it. test/read_replaced.py compares them with the usual ones for every size, and tries
   each pair of motifs in five puzzles with a search of its own.
+- That a refusal prints its advice, and that the list of motifs that would work is complete and in order.
+  test/read_replaced.py compares it with its own search, and runs each suggestion.
 - That a file is saved whole or not at all.
 
 Whether a heart looks like a heart was checked by eye. The scripts need Python 3.10 or later.

@@ -68,7 +68,7 @@ fn main() -> u8 {
   outcome = puzzles.make(recipe)
   edition = if options.replace is some(replacement) {
     Edition.replacing(recipe, outcome.puzzle, replacement)
-      else return cli.report(refusal(outcome.puzzle, replacement))
+      else return refuse(recipe, outcome.puzzle, replacement)
   } else {
     Edition.plain(recipe, outcome.puzzle)
   }
@@ -89,15 +89,30 @@ fn main() -> u8 {
   0
 }
 
-fn refusal(puzzle: Puzzle, replacement: Replacement) -> cli.Error {
+// Says why the replacement is refused and what to try instead, and returns the exit code.
+fn refuse(recipe: Recipe, puzzle: Puzzle, replacement: Replacement) -> u8 {
   Replacement { old_motif, new_motif } = replacement
+  spare = Motif.all.filter(motif => not has_motif(puzzle.sheet.patches, motif))
   var message: LogLine = "--replace {old_motif}={new_motif} would spoil this puzzle"
   message.add(", which already has the {new_motif}")
-  for at, motif in Motif.all.filter(motif => not has_motif(puzzle.sheet.patches, motif)) {
+  for at, motif in spare {
     message.add(if at == 0 { ". Try {motif}" } else { " or {motif}" })
   }
 
-  cli.invalid("quilt", message)
+  code = cli.report(cli.invalid("quilt", message))
+  if spare.is_empty() {
+    io.print_error(advice(editions.motifs_that_work(recipe, puzzle, old_motif)))
+  }
+
+  code
+}
+
+fn advice(motifs: [Motif]) -> Text {
+  if motifs.is_empty() {
+    return "Motifs that would work: none. Choose a puzzle with 4 or 5 motifs."
+  }
+
+  "Motifs that would work: {motifs.map(motif => motif.name).join(", ")}."
 }
 
 fn summary(recipe: Recipe, outcome: puzzles.Outcome) -> Text {
