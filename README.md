@@ -64,7 +64,7 @@ A motif that the puzzle doesn't have always works. With one that it has, halves 
 and that's usually refused: it would make a second quilt, two patches alike, a whole motif across a gap on
 the cutting sheet, or an easy board that needs a guess. So to keep a motif spare, choose a puzzle with 4 or
 5 motifs. Those with 15 or 16 patches have all six by default. Where it isn't refused, the page still gives
-the count of motifs to ask for, and the hints may come in another order, since fewer squares are sure.
+the count of motifs to ask for, and the hints may come in another order, as a square may be sure later.
 
 A refusal names the spare motifs. If the puzzle has all six, it lists those that would work, or says that
 none would.
@@ -111,7 +111,7 @@ fail, the option is refused.
   Each patch keeps its place and facing on the sheet and in the answer. If the puzzle has no such motif,
   nothing changes.
 - A new motif that the puzzle doesn't have is never refused, and leaves the starters on the same squares.
-- Nor is one refused that's on the list of motifs that would work.
+- A motif on the list of those that would work is never refused.
 
 **Only tested:**
 - That a puzzle is always found, and passes the check.

@@ -1,5 +1,7 @@
 # Reviews
 
+The owner has since settled all six points below. NOTES.md has the rules that hold today.
+
 ## 2027-01-07, at 04d3efa: no bug found
 
 ### For the owner to decide
