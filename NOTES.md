@@ -1,74 +1,50 @@
 # Notes
 
-## Open questions
-None.
-
 ## Rules that must always hold
-1. The patches that I cut out can be made into a quilt in which every inner edge completes a motif.
-2. There's only one such quilt of the size that the sheet asks for, apart from turning the whole thing.
-3. No two patches are the same, however I turn them.
-4. The cutting sheet never shows me the answer, by the order of its patches or by the way they face.
-5. The picture of the finished quilt is that one quilt, made of the very patches that I cut out.
-6. The same options and seed make the same page, so I can print a lost puzzle again. A later
-   version of the program prints the same patches for them, at the same size.
-7. An easy board can be finished without a guess, and couldn't be with fewer starters.
-8. Every starter and hint is true of the one quilt that my cut patches make.
-9. A board shows no patch but its level's starters, and my cut patches fit its squares.
-10. A page, board or hint made with `--replace` shows nothing of the old motif, except its name in the
-    words that give the change.
-11. With the same options, the cutting sheet, the slip, the boards and the hints all agree on every patch.
-12. Every page and board fits upright A4 or Letter paper at actual size.
-13. Each "Then" hint is the first sure square at its turn, for the patches that the visitor holds, with
-    or without `--replace`.
-14. A motif that a refusal suggests is never refused itself.
+1. The patches that I cut out make exactly one quilt of the size that the sheet asks for, in which every
+   inner edge completes a motif, apart from turning the whole thing.
+2. No two patches are the same, however I turn them.
+3. The cutting sheet never shows me the answer, by the order of its patches or by the way they face.
+4. With the same options, the slip, every starter and every hint are true of that one quilt, and agree with
+   the cutting sheet and each other on every patch.
+5. The same options and seed make the same page, so I can print a lost puzzle again. A later version of the
+   program prints the same patches for them, at the same size.
+6. An easy board can be finished without a guess, and couldn't be with fewer starters.
+7. A board's file holds nothing of any patch but its level's starters, which face as on the slip.
+8. Every page and board fits upright A4 or Letter paper at actual size, and my cut patches fit a board's
+   squares.
+9. Each "Then" hint is the first sure square at its turn, for the patches that the visitor holds, with or
+   without `--replace`.
+10. A page, board or hint made with `--replace` shows nothing of the old motif, except its name in the words
+    that give the change.
+11. A motif that a refusal suggests is never refused itself.
 
 ## Other rules
-- "Exactly one quilt" means one of the size on the sheet. The patches often match in other outlines too.
+
+### The puzzle
 - 11 and 13 patches are refused, since they make no rectangle but a single strip.
-- The answer may share a page with the patches, on a slip that the host cuts off first.
-- A patch may happen to be printed where the slip shows it. Nothing marks it.
-- Outer edges carry halves too, so nothing marks a patch as a corner or a side.
-- Every motif in a puzzle is whole at least once in its finished quilt.
-- A patch has no label or marking that shows which way is up.
+- Nothing marks a patch as a corner or a side, or as one that happens to be printed where the slip shows it.
 - If a patch would fit its place in two ways, that counts as two quilts, even if they look alike.
-- A line on standard error gives the puzzle's number, how many quilts there were at first, and how many
-  alterations it took to leave one. Altering an inner edge changes the half across the seam too. If a
-  quilt is thrown away because alterations stopped helping, both counts start again with the next.
-- A file is saved whole or not at all.
-- The cutting sheet gives the counts of patches and motifs beside its number, so that a host can ask
-  for a handout's board and hints.
-- Squares are named as the slip shows the quilt: rows A to D from the top, and columns from 1 at the left.
-- An empty square is *sure* when it shares an edge with a laid patch, and just one loose patch, turned
-  just one way, matches all its laid neighbors. The *starters* are the fewest squares that, laid as on
-  the slip, let the quilt be finished by filling only sure squares. Among equally small sets, they're the
-  one whose first square is earliest in reading order, then its second, and so on.
-- An easy board shows all the starters, a medium one the first in reading order, and a hard one none.
-  Each faces as on the slip, and the file holds nothing of any other patch.
-- A board's squares touch, and each one's name can be read off it. It has the cutting sheet's upright
-  page. The boards for 10 and 15 patches lie a quarter turn clockwise on it, words and key too.
-- The 2 by 7 board comes in two parts, to cut out and tape together. The note on taping also says to keep
-  the instructions and key beside the board. Each part has the puzzle's number, in the cutting sheet's
-  words, and the level, inside its dashed line. These words are clear of the squares and lines, so a long
-  number may be in smaller type.
-- A board gives the puzzle's number, patches, motifs and level, says what to do, and shows each of the
-  puzzle's motifs whole, with its name. The easy one says how to finish without guessing.
-- The hints' second line says that a right quilt may face another way, and how to turn it. Then they have
-  a line for each square: the starters in reading order, and then each time the first square in reading
-  order that's sure.
-- `--board` and `--hints` each need `--seed`, and can't be used together. `--hints` refuses `--no-answer`,
-  and a board ignores it. A refusal names the options at fault.
-- `--replace OLD=NEW` draws NEW wherever the puzzle has OLD, top for top and bottom for bottom. Each patch
-  keeps its size, place and facing, and the starters stay. So does the order of the hints, unless the
-  puzzle already had NEW. If the puzzle has no OLD, the output is just as without the option.
-- Wherever a page, board or hint gives the counts of patches and motifs, it adds the change, as in "star
-  for tulip". The summary on standard error doesn't.
-- `--replace` needs `--seed`, takes two different motifs in lower case, and can be given just once.
-- If the puzzle has both OLD and NEW, `--replace` is refused when the patches would make a second quilt,
-  two would be the same, a motif would be whole across a gap on the cutting sheet, or the starters would
-  no longer finish the quilt. The page, the boards and the hints are refused alike, with exit code 2, so
-  that every handout has its boards.
-- That refusal names the motifs that the puzzle doesn't have. If it has all six, a second line lists each
-  that would be accepted in place of OLD, in the order heart, house, tree, star, tulip, boat. If none
-  would, it says to choose a puzzle with 4 or 5 motifs. There's to be no seventh motif.
-- If it has both and isn't refused, the count of motifs is still the one to ask for, though one fewer is
-  drawn.
+- The summary on standard error counts the quilts at first, and the alterations that it took to leave one.
+  Altering an inner edge changes the half across the seam too. If a quilt is thrown away because alterations
+  stopped helping, both counts start again with the next.
+
+### Boards and hints
+- A board gives the puzzle's number, patches, motifs and level, says what to do, and has a key that shows each
+  of the puzzle's motifs whole, with its name. The easy one says how to finish without guessing.
+- A board's squares touch, and each one's name can be read off it.
+- A sideways board lies a quarter turn clockwise, with its words and key.
+- Each part of the board for 14 has the puzzle's number, in the cutting sheet's words, and the level, inside
+  its dashed line. These words are clear of the squares and lines, so a long number may be in smaller type.
+- The hints give the starters in reading order.
+
+### Options and refusals
+- A refusal names the options at fault.
+- A board ignores `--no-answer`.
+- `--replace` takes two different motifs in lower case.
+- Wherever a page, board or hint gives the counts of patches and motifs, it adds any change, as in "star for
+  tulip". The summary doesn't.
+- A replacement that would spoil the puzzle is refused for the page, the boards and the hints alike, so that
+  every handout has its boards.
+- That refusal gives motifs in the order heart, house, tree, star, tulip, boat. If the puzzle has all six,
+  its advice is on a second line, which says to choose a puzzle with 4 or 5 motifs if none would work.
