@@ -4,14 +4,11 @@
 read_back.py goes by the names of motifs and clips. This checks that the ink does what they say.
 """
 import itertools
-import os
-import subprocess
-import xml.etree.ElementTree as xml
 
-import ink
-
-MOTIFS = ["#heart", "#house", "#tree", "#star", "#tulip", "#boat"]
-SIDES = [-1j, 1, 1j, -1]  # north, east, south, west
+from helpers import ink
+from helpers.ink import SIDES
+from helpers.pages import read_svg
+from helpers.program import MOTIFS, SHAPES, Recipe
 
 
 def rounded(point):
@@ -164,12 +161,10 @@ def inspect(page, columns, rows, looks):
 
 if __name__ == "__main__":
     looks = {}
-    for columns, rows in (3, 3), (2, 5), (3, 4), (2, 7), (3, 5), (4, 4):
-        command = [os.environ["PROGRAM"], "-p", str(columns * rows), "-m", "6", "-s", "1"]
-        page = xml.fromstring(subprocess.run(command, check=True, stdout=subprocess.PIPE).stdout)
-        inspect(page, columns, rows, looks)
+    for count, (columns, rows) in SHAPES.items():
+        inspect(read_svg(Recipe(count, 6, 1).options()), columns, rows, looks)
 
     # Every half was seen, no two have the same picture, and each motif has a fabric of its own.
-    assert set(looks) == set(itertools.product(MOTIFS, ["url(#top)", "url(#bottom)"]))
+    assert set(looks) == {(f"#{motif}", f"url(#{end})") for motif in MOTIFS for end in ("top", "bottom")}
     assert len({picture for _, picture in looks.values()}) == len(looks)
     assert len({fabric for fabric, _ in looks.values()}) == len(MOTIFS)

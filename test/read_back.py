@@ -7,18 +7,13 @@ Points are complex numbers, with y down the page, so multiplying by 1j turns one
 import hashlib
 import json
 import math
-import os
 import re
-import subprocess
-import xml.etree.ElementTree as xml
-from collections import Counter, namedtuple
+from collections import Counter
 
-from ink import transformed
+from helpers.pages import as_grid, read_page
+from helpers.program import MOTIF_COUNTS, SHAPES, recipes, run
 
-SIDES = [-1j, 1, 1j, -1]  # north, east, south, west
-SHAPES = {9: (3, 3), 10: (2, 5), 12: (3, 4), 14: (2, 7), 15: (3, 5), 16: (4, 4)}
 USUAL_MOTIFS = {9: 4, 10: 4, 12: 5, 14: 5, 15: 6, 16: 6}
-Patch = namedtuple("Patch", "middle width edges")
 
 # For each count of patches, a digest of the puzzles that are played with 4, 5 and 6 motifs. People
 # hold pages with these numbers, so if one changes, mend the code and not this table.
@@ -30,36 +25,6 @@ PRINTED = {
     15: ["7daf26768559", "2821a68fa136", "8ab5d4b40497"],
     16: ["0d095327ac7a", "a75d2c826169", "6c145c941931"],
 }
-
-
-def read_patches(element, origin=0j, unit=1 + 0j):
-    origin, unit = transformed(element, origin, unit)
-    if element.get("class") != "patch":
-        return [patch for child in element for patch in read_patches(child, origin, unit)]
-
-    *halves, trim = element
-    assert trim.attrib == {"href": "#trim"} and len(halves) == 4
-    edges = {}
-    for half in halves:
-        at, facing = transformed(half, origin, unit)
-        outward = (at - origin) / (50 * abs(unit))
-        [side] = [side for side in SIDES if abs(side - outward) < 1e-6]
-        end = {"url(#top)": "top", "url(#bottom)": "bottom"}[half.get("clip-path")]
-        visible = facing / abs(facing) * (-1j if end == "top" else 1j)
-        assert abs(visible + side) < 1e-6, "a half hangs outside its patch"
-        edges[side] = (half.get("href"), end)
-    return [Patch(origin, 100 * abs(unit), tuple(edges[side] for side in SIDES))]
-
-
-def as_grid(patches):
-    """Returns each patch's edges by (row, column), going by where it's drawn."""
-    xs = sorted({round(patch.middle.real, 2) for patch in patches})
-    ys = sorted({round(patch.middle.imag, 2) for patch in patches})
-    for line in xs, ys:
-        assert all(b - a > patches[0].width - 0.02 for a, b in zip(line, line[1:])), "patches overlap"
-    grid = {(ys.index(round(p.middle.imag, 2)), xs.index(round(p.middle.real, 2))): p.edges for p in patches}
-    assert len(grid) == len(patches)
-    return grid
 
 
 def turnings(edges):
@@ -101,22 +66,17 @@ def count_layouts(patches, columns):
     return count([], 0)
 
 
-def run(options):
-    return subprocess.run([os.environ["PROGRAM"], *options.split()], check=True, stdout=subprocess.PIPE).stdout
-
-
-def play(count, motifs, seed):
+def play(recipe):
     """Checks one page, and returns what a reprint has to repeat: its patches, their size and the answer."""
-    page = xml.fromstring(run(f"-p {count} -m {motifs} -s {seed}"))
-    parts = {element.get("id"): element for element in page.iter()}
-    cut_out, pictured = read_patches(parts["cutting-sheet"]), read_patches(parts["answer"])
-    sheet, quilt = as_grid(cut_out), as_grid(pictured)
+    count, motifs, _ = recipe
+    svg, parts, cut_out, slip = read_page(recipe.options())
+    sheet, quilt = as_grid(cut_out), as_grid(slip)
     columns, rows = SHAPES[count]
-    assert f"{count} patches. Move and turn them to make a {columns} by {rows} quilt" in "".join(page.itertext())
+    assert f"{count} patches. Move and turn them to make a {columns} by {rows} quilt" in "".join(svg.itertext())
 
     # Everything is on the page, and the dashed line parts the patches from the answer.
     line = float(re.fullmatch(r"M0 ([\d.]+)H190", parts["answer"][0].get("d"))[1])
-    for patches, top, bottom in (cut_out, 0, line), (pictured, line, 254):
+    for patches, top, bottom in (cut_out, 0, line), (slip, line, 254):
         for middle, width, edges in patches:
             assert width / 2 < middle.real < 190 - width / 2
             assert top + width / 2 < middle.imag < bottom - width / 2
@@ -149,9 +109,8 @@ def play(count, motifs, seed):
 
 if __name__ == "__main__":
     for count in SHAPES:
-        for motifs, printed in zip([4, 5, 6], PRINTED[count], strict=True):
-            is_slow = count > 12 and motifs == 4
-            puzzles = [play(count, motifs, seed) for seed in ([3] if is_slow else [0, 1, 2, 3, 2**64 - 1])]
+        for motifs, printed in zip(MOTIF_COUNTS, PRINTED[count], strict=True):
+            puzzles = [play(recipe) for recipe in recipes(count, motifs, [0, 1, 2, 3, 2**64 - 1])]
             digest = hashlib.sha256(json.dumps(puzzles).encode()).hexdigest()[:12]
             assert digest == printed, f"the puzzles of {count} patches and {motifs} motifs have changed"
 

@@ -6,11 +6,12 @@ It finds the starters with a search of its own, and reads a board by where its i
 import copy
 import itertools
 import re
-import xml.etree.ElementTree as xml
 
-import ink
+from helpers import ink
+from helpers.pages import as_grid, read_page, read_patches, read_svg
+from helpers.program import MOTIF_COUNTS, SHAPES, recipes, run
 from inspect_ink import bounds, check_paper, group_with, is_inside, overlap, split_by
-from read_back import SHAPES, as_grid, partner, read_patches, run, turnings
+from read_back import partner, turnings
 
 STEPS = [(-1, 0), (0, 1), (1, 0), (0, -1)]  # north, east, south, west
 TURN_FIRST = "A right quilt may face another way. First turn it until one of its patches faces as below."
@@ -213,26 +214,24 @@ def hints_for(label, quilt, starters, order):
     return "".join(hints)
 
 
-def check(count, motifs, seed):
-    options = f"-p {count} -m {motifs} -s {seed}"
-    label = f"no. {seed} ({count} patches, {motifs} motifs)"
-    parts = {element.get("id"): element for element in xml.fromstring(run(options)).iter()}
+def check(recipe):
+    options, label = recipe.options(), recipe.label()
+    _, parts, cut_out, slip = read_page(options)
     assert label in "".join(parts["cutting-sheet"].itertext())
-    cut_out, quilt = read_patches(parts["cutting-sheet"]), as_grid(read_patches(parts["answer"]))
+    quilt = as_grid(slip)
     starters, order = find_starters(quilt, [patch.edges for patch in cut_out])
 
-    hints = run(f"{options} --hints").decode()
+    hints = run(f"{options} --hints")
     assert hints == hints_for(label, quilt, starters, order)
     check_any_facing(hints, quilt)
 
     for level, shown in ("easy", starters), ("medium", starters[:1]), ("hard", []):
-        page = xml.fromstring(run(f"{options} --board {level}"))
+        page = read_svg(f"{options} --board {level}")
         assert f"{label}, {level} board" in "".join(page.itertext())
         check_board(page, label, level, quilt, shown, cut_out[0].width)
 
 
 if __name__ == "__main__":
-    for count, motifs in itertools.product(SHAPES, [4, 5, 6]):
-        is_slow = count > 12 and motifs == 4
-        for seed in [3] if is_slow else [0, 2**64 - 1]:
-            check(count, motifs, seed)
+    for count, motifs in itertools.product(SHAPES, MOTIF_COUNTS):
+        for recipe in recipes(count, motifs, [0, 2**64 - 1]):
+            check(recipe)

@@ -4,24 +4,16 @@
 It works out for itself which replacements would spoil a puzzle, and so have to be refused.
 """
 import itertools
-import os
-import subprocess
-import xml.etree.ElementTree as xml
 from collections import Counter
 
-import ink
-from inspect_ink import MOTIFS, check_paper, inspect
-from read_back import SHAPES, as_grid, count_layouts, identity, read_patches, run, seams
+from helpers import ink
+from helpers.pages import as_grid, read_page, read_svg
+from helpers.program import MOTIFS, SHAPES, Recipe, refusal, run
+from inspect_ink import check_paper, inspect
+from read_back import count_layouts, identity, seams
 from read_boards import check_any_facing, check_board, fill, find_starters, hints_for
 
 OUTPUTS = ["", "--no-answer", "--hints", "--board easy", "--board medium", "--board hard"]
-
-
-def read_page(options):
-    """Returns a page, its patches to cut out, and those on its slip."""
-    page = xml.fromstring(run(options))
-    parts = {element.get("id"): element for element in page.iter()}
-    return page, read_patches(parts["cutting-sheet"]), read_patches(parts["answer"]) if "answer" in parts else []
 
 
 def replaced(patches, old, new):
@@ -51,7 +43,7 @@ def first_fault(cut_out, quilt, starters):
 
 def check_advice(message, usual, old, used, accepted):
     """Checks that a refusal says what to do next, and that each motif which it suggests is accepted."""
-    if spare := [motif[1:] for motif in MOTIFS if motif[1:] not in used]:
+    if spare := [motif for motif in MOTIFS if motif not in used]:
         advice = f". Try {' or '.join(spare)} (see --help)"
     else:
         advice = f"\nMotifs that would work: {', '.join(accepted) or 'none. Choose a puzzle with 4 or 5 motifs'}."
@@ -66,10 +58,10 @@ def check_nothing_shows(page, old, change):
     assert old not in "".join(page.itertext()).replace(change, "")
 
 
-def check(count, motifs, seed, choose):
+def check(recipe, choose):
     """Checks each (old, new) that `choose` makes of the puzzle's motifs. Returns their faults."""
-    usual = f"-p {count} -m {motifs} -s {seed}"
-    _, usual_cut_out, usual_slip = read_page(usual)
+    usual = recipe.options()
+    _, _, usual_cut_out, usual_slip = read_page(usual)
     starters, usual_order = find_starters(as_grid(usual_slip), [patch.edges for patch in usual_cut_out])
     used = motifs_of(usual_cut_out)
 
@@ -82,26 +74,21 @@ def check(count, motifs, seed, choose):
         cut_out, slip = replaced(usual_cut_out, old, new), replaced(usual_slip, old, new)
         faults.append(fault(old, new))
         if faults[-1]:
-            messages = set()
-            for output in OUTPUTS:
-                refused = subprocess.run([os.environ["PROGRAM"], *f"{options} {output}".split()], capture_output=True)
-                assert (refused.returncode, refused.stdout) == (2, b"") and b"--replace" in refused.stderr
-                messages.add(refused.stderr.decode())
-            [message] = messages
-            accepted = [motif[1:] for motif in MOTIFS if motif[1:] != old and not fault(old, motif[1:])]
+            [message] = {refusal(f"{options} {output}") for output in OUTPUTS}
+            assert "--replace" in message
+            accepted = [motif for motif in MOTIFS if motif != old and not fault(old, motif)]
             check_advice(message, usual, old, used, accepted)
             continue
 
         change = f"{new} for {old}"
-        counts = f"{count} patches, {motifs} motifs, {change}"
-        label = f"no. {seed} ({counts})"
+        counts, label = recipe.counts(change), recipe.label(change)
         for output, its_slip in ("", slip), ("--no-answer", []):
-            page, *patches = read_page(f"{options} {output}")
+            page, _, *patches = read_page(f"{options} {output}")
             assert patches == [cut_out, its_slip]
             assert f"Puzzle {label}" in page.itertext() and (counts in page.itertext()) == bool(its_slip)
             check_nothing_shows(page, old, change)
             if its_slip:
-                inspect(page, *SHAPES[count], {})
+                inspect(page, *SHAPES[recipe.count], {})
             else:
                 check_paper(page)
 
@@ -109,12 +96,12 @@ def check(count, motifs, seed, choose):
         quilt = as_grid(slip)
         order = list(fill({square: quilt[square] for square in starters}, [p.edges for p in cut_out], sorted(quilt)))
         assert order == usual_order or new in used
-        hints = run(f"{options} --hints").decode()
+        hints = run(f"{options} --hints")
         assert hints == hints_for(label, quilt, starters, order), "a hint isn't the first sure square"
         check_any_facing(hints, quilt)
 
         for level, shown in ("easy", starters), ("medium", starters[:1]), ("hard", []):
-            page = xml.fromstring(run(f"{options} --board {level}"))
+            page = read_svg(f"{options} --board {level}")
             assert f"{label}, {level} board" in "".join(page.itertext())
             check_board(page, label, level, quilt, shown, cut_out[0].width)
             check_nothing_shows(page, old, change)
@@ -123,7 +110,7 @@ def check(count, motifs, seed, choose):
 
 
 def longest_names(used):
-    unused = [motif[1:] for motif in MOTIFS if motif[1:] not in used]
+    unused = [motif for motif in MOTIFS if motif not in used]
     return [(max(used, key=len), max(unused, key=len))]
 
 
@@ -134,13 +121,13 @@ def every_pair(used):
 if __name__ == "__main__":
     # A motif that the puzzle lacks is never refused, and the longest words fit on every page.
     for count in SHAPES:
-        assert check(count, 5, 2**64 - 1, longest_names) == [None]
+        assert check(Recipe(count, 5, 2**64 - 1), longest_names) == [None]
 
     # The long board's parts have the least room, and no label is longer than this one.
-    assert check(14, 5, 2**64 - 2, lambda _: [("house", "heart")]) == [None]
+    assert check(Recipe(14, 5, 2**64 - 2), lambda _: [("house", "heart")]) == [None]
 
     # One that it has is refused just when there's a fault. These puzzles have every kind, and none.
     faults = Counter()
-    for count, motifs, seed in (9, 6, 0), (9, 6, 2), (9, 6, 7), (10, 4, 7), (12, 5, 23):
-        faults.update(check(count, motifs, seed, every_pair))
+    for recipe in (9, 6, 0), (9, 6, 2), (9, 6, 7), (10, 4, 7), (12, 5, 23):
+        faults.update(check(Recipe(*recipe), every_pair))
     assert set(faults) == {None, "twins", "a match on the sheet", "a guess", "a second quilt"}

@@ -13,6 +13,8 @@ from collections import namedtuple
 Mark = namedtuple("Mark", "outlines style clips groups")
 Group = namedtuple("Group", "element origin unit")
 
+SIDES = [-1j, 1, 1j, -1]  # north, east, south, west
+
 DEFAULT_STYLE = {
     "fill": "#000", "stroke": "none", "stroke-width": "1", "stroke-dasharray": "none",
     "stroke-linejoin": "miter", "font-family": "serif", "font-size": "16", "text-anchor": "start",
