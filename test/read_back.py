@@ -1,8 +1,7 @@
 #!/usr/bin/env python3
 """Plays the built program's pages as a visitor would, with nothing but what's drawn on them.
 
-It works out where each half lands from the SVG's transforms, and has a search of its own.
-Points are complex numbers, with y down the page, so multiplying by 1j turns one clockwise.
+It counts the quilts with a search of its own, and holds some numbers to what they print today.
 """
 import hashlib
 import json
@@ -12,6 +11,7 @@ from collections import Counter
 
 from helpers.pages import as_grid, read_page
 from helpers.program import MOTIF_COUNTS, SHAPES, recipes, run
+from helpers.searches import count_layouts, identity, seams, turnings
 
 USUAL_MOTIFS = {9: 4, 10: 4, 12: 5, 14: 5, 15: 6, 16: 6}
 
@@ -25,45 +25,6 @@ PRINTED = {
     15: ["7daf26768559", "2821a68fa136", "8ab5d4b40497"],
     16: ["0d095327ac7a", "a75d2c826169", "6c145c941931"],
 }
-
-
-def turnings(edges):
-    return [edges[turn:] + edges[:turn] for turn in range(4)]
-
-
-def identity(edges):
-    return min(turnings(edges))
-
-
-def partner(half):
-    return half[0], "top" if half[1] == "bottom" else "bottom"
-
-
-def seams(grid):
-    """Yields each two patches that touch, and whether they complete a motif."""
-    for (row, column), edges in grid.items():
-        for cell, side in ((row, column + 1), 1), ((row + 1, column), 2):
-            if cell in grid:
-                pair = frozenset([identity(edges), identity(grid[cell])])
-                yield pair, partner(edges[side]) == grid[cell][(side + 2) % 4]
-
-
-def count_layouts(patches, columns):
-    fits = {}
-    for number, edges in enumerate(patches):
-        for face in turnings(edges):
-            for above in None, partner(face[0]):
-                for beside in None, partner(face[3]):
-                    fits.setdefault((above, beside), []).append((1 << number, face))
-
-    def count(laid, used):
-        if len(laid) == len(patches):
-            return 1
-        above = laid[-columns][2] if len(laid) >= columns else None
-        beside = laid[-1][1] if len(laid) % columns else None
-        return sum(count(laid + [face], used | bit) for bit, face in fits.get((above, beside), []) if not used & bit)
-
-    return count([], 0)
 
 
 def play(recipe):

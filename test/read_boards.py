@@ -10,54 +10,14 @@ import re
 from helpers import ink
 from helpers.pages import as_grid, read_page, read_patches, read_svg
 from helpers.program import MOTIF_COUNTS, SHAPES, recipes, run
+from helpers.searches import facings, find_starters
 from inspect_ink import bounds, check_paper, group_with, is_inside, overlap, split_by
-from read_back import partner, turnings
 
-STEPS = [(-1, 0), (0, 1), (1, 0), (0, -1)]  # north, east, south, west
 TURN_FIRST = "A right quilt may face another way. First turn it until one of its patches faces as below."
 
 
 def name(square):
     return f"{'ABCD'[square[0]]}{square[1] + 1}"
-
-
-def only_match(board, loose, square):
-    """Returns what a visitor can be sure of for this square, if anything."""
-    neighbors = [board.get((square[0] + down, square[1] + across)) for down, across in STEPS]
-    wanted = [(side, partner(edges[(side + 2) % 4])) for side, edges in enumerate(neighbors) if edges]
-    if square in board or not wanted:
-        return None
-    faces = [face for face in loose if all(face[side] == half for side, half in wanted)]
-    return faces[0] if len(faces) == 1 else None
-
-
-def fill(given, cut_out, squares):
-    """Returns the board, in the order that it's laid, once no square is sure."""
-    board = dict(given)
-    loose = {face for edges in cut_out for face in turnings(edges)}
-    loose -= {face for edges in given.values() for face in turnings(edges)}
-    while sure := next(((square, face) for square in squares if (face := only_match(board, loose, square))), None):
-        board[sure[0]] = sure[1]
-        loose -= set(turnings(sure[1]))
-    return board
-
-
-def find_starters(quilt, cut_out):
-    squares = sorted(quilt)
-    for count in itertools.count():
-        for starters in itertools.combinations(squares, count):
-            board = fill({square: quilt[square] for square in starters}, cut_out, squares)
-            assert board.items() <= quilt.items(), "a sure patch isn't the slip's"
-            if board == quilt:
-                return starters, list(board)
-
-
-def facings(quilt):
-    """Yields the whole quilt as it lies, and after each clockwise quarter turn."""
-    for _ in range(4):
-        yield quilt
-        bottom, _ = max(quilt)
-        quilt = {(column, bottom - row): turnings(edges)[3] for (row, column), edges in quilt.items()}
 
 
 def check_any_facing(hints, quilt):
