@@ -8,10 +8,11 @@ import itertools
 import re
 
 from helpers import ink
+from helpers.marks import bounds, group_with, is_a, is_dashed, is_inside, overlap, split_by, words
+from helpers.page_checks import check_paper
 from helpers.pages import as_grid, read_page, read_patches, read_svg
 from helpers.program import MOTIF_COUNTS, SHAPES, recipes, run
 from helpers.searches import facings, find_starters
-from inspect_ink import bounds, check_paper, group_with, is_inside, overlap, split_by
 
 TURN_FIRST = "A right quilt may face another way. First turn it until one of its patches faces as below."
 
@@ -30,24 +31,6 @@ def check_any_facing(hints, quilt):
         if TURN_FIRST in hints:
             laid = next(turned for turned in facings(laid) if watched in turned.values())
         assert {name(square): edges for square, edges in laid.items()} == told, "a hint contradicts a right quilt"
-
-
-def words(marks):
-    """Returns each text's words, and the point that it's centered on."""
-    texts = [(mark.groups[-1].element.text, bounds([mark])) for mark in marks if is_a("text", mark)]
-    return [(text, middle(box)) for text, box in texts]
-
-
-def is_a(tag, mark):
-    return ink.tag(mark.groups[-1].element) == tag
-
-
-def is_dashed(mark):
-    return mark.style["stroke-dasharray"] != "none"
-
-
-def middle(box):
-    return complex(box[0] + box[2], box[1] + box[3]) / 2
 
 
 def read_squares(marks, width):

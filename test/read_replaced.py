@@ -7,10 +7,10 @@ import itertools
 from collections import Counter
 
 from helpers import ink
+from helpers.page_checks import check_paper, inspect
 from helpers.pages import as_grid, read_page, read_svg
 from helpers.program import MOTIFS, SHAPES, Recipe, refusal, run
 from helpers.searches import count_layouts, fill, find_starters, identity, seams
-from inspect_ink import check_paper, inspect
 from read_boards import check_any_facing, check_board, hints_for
 
 OUTPUTS = ["", "--no-answer", "--hints", "--board easy", "--board medium", "--board hard"]
