@@ -7,11 +7,12 @@ import itertools
 from collections import Counter
 
 from helpers import ink
+from helpers.board_checks import check_boards
+from helpers.hint_checks import check_hints
 from helpers.page_checks import check_paper, inspect
-from helpers.pages import as_grid, read_page, read_svg
+from helpers.pages import as_grid, read_page
 from helpers.program import MOTIFS, SHAPES, Recipe, refusal, run
 from helpers.searches import count_layouts, fill, find_starters, identity, seams
-from read_boards import check_any_facing, check_board, hints_for
 
 OUTPUTS = ["", "--no-answer", "--hints", "--board easy", "--board medium", "--board hard"]
 
@@ -96,14 +97,8 @@ def check(recipe, choose):
         quilt = as_grid(slip)
         order = list(fill({square: quilt[square] for square in starters}, [p.edges for p in cut_out], sorted(quilt)))
         assert order == usual_order or new in used
-        hints = run(f"{options} --hints")
-        assert hints == hints_for(label, quilt, starters, order), "a hint isn't the first sure square"
-        check_any_facing(hints, quilt)
-
-        for level, shown in ("easy", starters), ("medium", starters[:1]), ("hard", []):
-            page = read_svg(f"{options} --board {level}")
-            assert f"{label}, {level} board" in "".join(page.itertext())
-            check_board(page, label, level, quilt, shown, cut_out[0].width)
+        check_hints(options, label, quilt, starters, order)
+        for page in check_boards(options, label, quilt, starters, cut_out[0].width):
             check_nothing_shows(page, old, change)
 
     return faults

@@ -44,6 +44,10 @@ def read_patches(element, origin=0j, unit=1 + 0j):
     return [Patch(origin, 100 * abs(unit), tuple(edges[side] for side in SIDES))]
 
 
+def square_name(square):
+    return f"{'ABCD'[square[0]]}{square[1] + 1}"
+
+
 def as_grid(patches):
     """Returns each patch's edges by (row, column), going by where it's drawn."""
     xs = sorted({round(patch.middle.real, 2) for patch in patches})
