@@ -4,7 +4,7 @@
 It works out for itself which replacements would spoil a puzzle, and so have to be refused.
 """
 import itertools
-from collections import Counter
+from collections import Counter, namedtuple
 
 from helpers import ink
 from helpers.board_checks import check_boards
@@ -16,6 +16,20 @@ from helpers.searches import count_layouts, fill, find_starters, identity, seams
 
 OUTPUTS = ["", "--no-answer", "--hints", "--board easy", "--board medium", "--board hard"]
 
+# A puzzle without --replace, as it's read from its page, with the starters and order that a search finds.
+Original = namedtuple("Original", "recipe cut_out slip motifs starters order")
+
+
+def read_original(recipe):
+    _, _, cut_out, slip = read_page(recipe.options())
+    motifs = sorted({motif[1:] for patch in cut_out for motif, _ in patch.edges})
+    starters, order = find_starters(as_grid(slip), [patch.edges for patch in cut_out])
+    return Original(recipe, cut_out, slip, motifs, starters, order)
+
+
+def spare_motifs(original):
+    return [motif for motif in MOTIFS if motif not in original.motifs]
+
 
 def replaced(patches, old, new):
     return [
@@ -24,34 +38,57 @@ def replaced(patches, old, new):
     ]
 
 
-def motifs_of(patches):
-    return sorted({motif[1:] for patch in patches for motif, _ in patch.edges})
+def options_for(original, old, new):
+    return f"{original.recipe.options()} --replace {old}={new}"
 
 
-def first_fault(cut_out, quilt, starters):
+def fill_from_starters(original, old, new):
+    """Returns the board that a visitor with the new patches gets to from the original's starters."""
+    quilt = as_grid(replaced(original.slip, old, new))
+    patches = [patch.edges for patch in replaced(original.cut_out, old, new)]
+    return fill({square: quilt[square] for square in original.starters}, patches, sorted(quilt))
+
+
+def first_fault(original, old, new):
+    cut_out = replaced(original.cut_out, old, new)
     patches = [patch.edges for patch in cut_out]
     columns, rows = SHAPES[len(patches)]
     if len(set(map(identity, patches))) < len(patches):
         return "twins"
     if any(is_whole for _, is_whole in seams(as_grid(cut_out))):
         return "a match on the sheet"
-    if fill({square: quilt[square] for square in starters}, patches, sorted(quilt)) != quilt:
+    if fill_from_starters(original, old, new) != as_grid(replaced(original.slip, old, new)):
         return "a guess"
     if count_layouts(patches, columns) != (4 if columns == rows else 2):
         return "a second quilt"
     return None
 
 
-def check_advice(message, usual, old, used, accepted):
-    """Checks that a refusal says what to do next, and that each motif which it suggests is accepted."""
-    if spare := [motif for motif in MOTIFS if motif not in used]:
-        advice = f". Try {' or '.join(spare)} (see --help)"
+def check_refused(original, old, new):
+    """Checks that every output is refused with the same advice, and that each motif which it suggests is accepted."""
+    [message] = {refusal(f"{options_for(original, old, new)} {output}") for output in OUTPUTS}
+    assert "--replace" in message
+
+    if suggested := spare_motifs(original):
+        advice = f". Try {' or '.join(suggested)} (see --help)"
     else:
-        advice = f"\nMotifs that would work: {', '.join(accepted) or 'none. Choose a puzzle with 4 or 5 motifs'}."
+        suggested = [motif for motif in MOTIFS if motif != old and not first_fault(original, old, motif)]
+        advice = f"\nMotifs that would work: {', '.join(suggested) or 'none. Choose a puzzle with 4 or 5 motifs'}."
     assert message.endswith(f"{advice}\n"), "a refusal doesn't say what would work"
 
-    for new in spare or accepted:
-        run(f"{usual} --replace {old}={new}")
+    for motif in suggested:
+        run(options_for(original, old, motif))
+
+
+def check_pages(options, recipe, change, cut_out, slip):
+    """Checks the page, with its slip and without. Returns both SVGs."""
+    whole, handout = read_page(options), read_page(f"{options} --no-answer")
+    assert (whole.cut_out, whole.slip) == (cut_out, slip) and (handout.cut_out, handout.slip) == (cut_out, [])
+    assert all(f"Puzzle {recipe.label(change)}" in page.svg.itertext() for page in (whole, handout))
+    assert recipe.counts(change) in whole.svg.itertext() and recipe.counts(change) not in handout.svg.itertext()
+    inspect(whole.svg, *SHAPES[recipe.count], {})
+    check_paper(handout.svg)
+    return [whole.svg, handout.svg]
 
 
 def check_nothing_shows(page, old, change):
@@ -59,58 +96,42 @@ def check_nothing_shows(page, old, change):
     assert old not in "".join(page.itertext()).replace(change, "")
 
 
+def check_accepted(original, old, new):
+    """Checks that every output is the original's, with the new motif for the old."""
+    options, change = options_for(original, old, new), f"{new} for {old}"
+    cut_out, slip = replaced(original.cut_out, old, new), replaced(original.slip, old, new)
+    label, quilt = original.recipe.label(change), as_grid(slip)
+
+    pages = check_pages(options, original.recipe, change, cut_out, slip)
+    boards = check_boards(options, label, quilt, original.starters, cut_out[0].width)
+    for page in pages + boards:
+        check_nothing_shows(page, old, change)
+
+    # The hints go by the patches as they're printed. A spare motif leaves their order alone.
+    order = list(fill_from_starters(original, old, new))
+    assert order == original.order or new in original.motifs
+    check_hints(options, label, quilt, original.starters, order)
+
+
 def check(recipe, choose):
-    """Checks each (old, new) that `choose` makes of the puzzle's motifs. Returns their faults."""
-    usual = recipe.options()
-    _, _, usual_cut_out, usual_slip = read_page(usual)
-    starters, usual_order = find_starters(as_grid(usual_slip), [patch.edges for patch in usual_cut_out])
-    used = motifs_of(usual_cut_out)
-
-    def fault(old, new):
-        return first_fault(replaced(usual_cut_out, old, new), as_grid(replaced(usual_slip, old, new)), starters)
-
-    faults = []
-    for old, new in choose(used):
-        options = f"{usual} --replace {old}={new}"
-        cut_out, slip = replaced(usual_cut_out, old, new), replaced(usual_slip, old, new)
-        faults.append(fault(old, new))
-        if faults[-1]:
-            [message] = {refusal(f"{options} {output}") for output in OUTPUTS}
-            assert "--replace" in message
-            accepted = [motif for motif in MOTIFS if motif != old and not fault(old, motif)]
-            check_advice(message, usual, old, used, accepted)
-            continue
-
-        change = f"{new} for {old}"
-        counts, label = recipe.counts(change), recipe.label(change)
-        for output, its_slip in ("", slip), ("--no-answer", []):
-            page, _, *patches = read_page(f"{options} {output}")
-            assert patches == [cut_out, its_slip]
-            assert f"Puzzle {label}" in page.itertext() and (counts in page.itertext()) == bool(its_slip)
-            check_nothing_shows(page, old, change)
-            if its_slip:
-                inspect(page, *SHAPES[recipe.count], {})
-            else:
-                check_paper(page)
-
-        # The hints go by the patches as they're printed. A spare motif leaves their order alone.
-        quilt = as_grid(slip)
-        order = list(fill({square: quilt[square] for square in starters}, [p.edges for p in cut_out], sorted(quilt)))
-        assert order == usual_order or new in used
-        check_hints(options, label, quilt, starters, order)
-        for page in check_boards(options, label, quilt, starters, cut_out[0].width):
-            check_nothing_shows(page, old, change)
-
+    """Checks each (old, new) that `choose` picks for the puzzle. Returns their faults."""
+    original, faults = read_original(recipe), []
+    for old, new in choose(original):
+        fault = first_fault(original, old, new)
+        if fault:
+            check_refused(original, old, new)
+        else:
+            check_accepted(original, old, new)
+        faults.append(fault)
     return faults
 
 
-def longest_names(used):
-    unused = [motif for motif in MOTIFS if motif not in used]
-    return [(max(used, key=len), max(unused, key=len))]
+def longest_names(original):
+    return [(max(original.motifs, key=len), max(spare_motifs(original), key=len))]
 
 
-def every_pair(used):
-    return itertools.combinations(used, 2)
+def every_pair(original):
+    return itertools.combinations(original.motifs, 2)
 
 
 if __name__ == "__main__":
