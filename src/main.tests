@@ -1,7 +1,8 @@
 // These tests run the real main on a simulated machine.
 import server/scenarios { CommandResult, check_all_or_nothing, read_file, run_command }
 
-fn with_tool(scene: fn()) {
+// The machine starts with old.svg, for a test to save over.
+pub fn with_tool(scene: fn()) {
   scenarios.run(main, autostart: false, files: [("old.svg", "old")], scene)
 }
 
@@ -54,23 +55,6 @@ test "--no-answer leaves off the slip, and nothing else" with scenarios {
     (sheet, slip) = run_command("-s 7").stdout.cut_text(`<g id="answer">`)
     expect sheet.count(`class="patch"`) == 9 and slip?.count(`class="patch"`) == 9
     expect run_command("-s 7 --no-answer").stdout == "{sheet}</svg>\n"
-  })
-}
-
-test "refuses a count that makes no quilt" with scenarios {
-  count = each(-1, 0, 8, 11, 13, 17)
-  with_tool(() => {
-    refused = run_command("--patches {count}")
-    expect refused.exit_code == 2 and refused.stdout == ""
-    expect refused.stderr.contains("must be 9, 10, 12, 14, 15 or 16")
-  })
-}
-
-test "refuses other wrong options, and leaves the file alone" with scenarios {
-  option = each("--motifs 3", "--motifs 7", "--seed -1", "--seed x", "extra")
-  with_tool(() => {
-    expect run_command("{option} -o old.svg").exit_code == 2
-    expect read_file("old.svg") == "old"
   })
 }
 
@@ -213,27 +197,6 @@ test "hints and boards are printed or saved, with the usual summary" with scenar
   })
 }
 
-test "refuses options that don't go together, and names them" with scenarios {
-  (options, at_fault) = each(
-    ("--hints", "--hints --seed"),
-    ("--board easy", "--board --seed"),
-    ("--board medium --hints -s 7", "--board --hints"),
-    ("--board tricky -s 7", "--board"),
-    ("--hints --no-answer -s 7", "--hints --no-answer"),
-    ("--replace tulip=star", "--replace --seed"),
-    ("-s 7 --replace tulip=star --replace boat=heart", "--replace once"),
-    ("-s 7 --replace=tulip=star --replace=tulip=star", "--replace once"),
-  )
-
-  with_tool(() => {
-    refused = run_command(options)
-    expect refused.exit_code == 2 and refused.stdout == ""
-    expect at_fault.words().all(option => refused.stderr.contains(option))
-    expect run_command("{options} -o old.svg") == refused
-    expect read_file("old.svg") == "old"
-  })
-}
-
 test "a board says which puzzle and level it's for, and shows that level's starters"
     with scenarios {
   (level, starters) = each(("easy", 3), ("medium", 1), ("hard", 0))
@@ -308,7 +271,7 @@ test "hints name the new motif, and give the change" with scenarios {
   })
 }
 
-fn any_output() -> Str {
+pub fn any_output() -> Str {
   each("", "--no-answer", "--hints", "--board easy", "--board medium", "--board hard")
 }
 
@@ -334,52 +297,6 @@ test "output with a replaced motif is saved, with the usual summary" with scenar
     expect run_command("{options} --replace {change} -o old.svg")
       == CommandResult { stderr: run_command(options).stderr }
     expect read_file("old.svg") == run_command("{options} --replace {change}").stdout
-  })
-}
-
-test "refuses a replacement that isn't two different motifs" with scenarios {
-  value = each(
-    "tulip=whale",
-    "whale=star",
-    "star=star",
-    "heart=heart",
-    "Tulip=star",
-    "tulip",
-    "tulip=",
-    "=star",
-    "tulip=star=boat",
-  )
-  with_tool(() => {
-    refused = run_command("-s 7 --replace {value}")
-    expect refused.exit_code == 2 and refused.stdout == "" and refused.stderr.contains("--replace")
-  })
-}
-
-test "refuses a replacement that would spoil the puzzle, and names the motifs that wouldn't"
-    with scenarios {
-  options = "{any_output()} -s 7 --replace tulip=boat"
-  with_tool(() => {
-    refused = run_command(options)
-    expect refused.exit_code == 2 and refused.stdout == ""
-    expect refused.stderr
-      == "quilt: --replace tulip=boat would spoil this puzzle, which already has the boat. Try heart or star (see --help)\n"
-    expect run_command("{options} -o old.svg") == refused
-    expect read_file("old.svg") == "old"
-  })
-}
-
-test "a refusal lists the motifs that would work, if the puzzle has all six" with scenarios {
-  (options, advice) = each(
-    ("-p 16 -s 2027 --replace tulip=star", "none. Choose a puzzle with 4 or 5 motifs."),
-    ("-p 16 -s 10 --replace tulip=star", "house."),
-    ("-m 6 -s 0 --replace tulip=house --hints", "heart, tree, star, boat."),
-  )
-
-  with_tool(() => {
-    refused = run_command(options)
-    expect refused.exit_code == 2 and refused.stdout == ""
-    expect refused.stderr.contains("would spoil this puzzle, which already has the")
-    expect refused.stderr.ends_with("\nMotifs that would work: {advice}\n")
   })
 }
 
