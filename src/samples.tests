@@ -1,6 +1,8 @@
-// A short way for tests to write patches.
+// Short ways for tests to write patches, layouts and quilts.
 import ./patches { Half, Motif, Patch }
+import ./puzzles { MotifCount, QuiltSize, Recipe }
 import ./quilts { Layout, Placement }
+import ./squares { Quilt }
 
 // The letters a to f stand for the motifs. A capital is a top half, and a small letter a bottom
 // one.
@@ -19,4 +21,8 @@ pub fn patch_list(words: Str) -> List<Patch> { words.words().map(word => patch(w
 // Reads a layout such as "10 03": patch 1 as it is, and then patch 0 after three quarter turns.
 pub fn layout(words: Str) -> Layout {
   words.words().map(word => Placement { patch: word[0] - '0', turns: word[1] - '0' })
+}
+
+pub fn quilt_of(size: QuiltSize, motifs: MotifCount, seed: u64) -> Quilt {
+  Quilt.of(puzzles.make(Recipe { size, motifs, seed }).puzzle)
 }

@@ -1,11 +1,10 @@
-import ./puzzles { Recipe }
-import ./samples { patch_list }
+import ./samples { patch_list, quilt_of }
 
 expect [0, 1, 6, 7, 13].map(square => name(7, square)) == ["A1", "A2", "A7", "B1", "B7"]
 expect name(4, 15) == "D4"
 
 test "the quilt lies on its side, as on the slip" {
-  quilt = Quilt.of(puzzles.make(Recipe { size: :ten, motifs: 6, seed: 23 }).puzzle)
+  quilt = quilt_of(:ten, 6, 23)
   expect quilt == Quilt {
     columns: 5,
     patches: patch_list("ccbB BdBC BACD FEfa efbe BceE bdCC cAcD FEAa BEde"),

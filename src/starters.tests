@@ -1,9 +1,6 @@
 import ./patches { Patch, Side }
-import ./puzzles { MotifCount, QuiltSize, Recipe }
-
-fn quilt_of(size: QuiltSize, motifs: MotifCount, seed: u64) -> Quilt {
-  Quilt.of(puzzles.make(Recipe { size, motifs, seed }).puzzle)
-}
+import ./puzzles { MotifCount, QuiltSize }
+import ./samples { quilt_of }
 
 test "one starter can be enough, and some quilts need a whole row" {
   expect find(quilt_of(:nine, 6, 6)) == [1]
