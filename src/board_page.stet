@@ -5,7 +5,7 @@ import ./boards { Board, Level }
 import ./drawing { patch_units }
 import ./editions { Edition }
 import ./page { page_height, page_width, rounded }
-import ./patches { Motif, has_motif }
+import ./patches { Motif, motifs_of }
 import ./puzzles { QuiltSize, Recipe }
 import ./squares { Quilt }
 
@@ -38,7 +38,7 @@ const parts_gap = 24
 const title_height = 12
 
 pub fn svg(edition: Edition, level: Level) -> Text uses nothing {
-  motifs = Motif.all.filter(motif => has_motif(edition.puzzle.sheet.patches, motif))
+  motifs = motifs_of(edition.puzzle.sheet.patches)
   draw(edition.recipe, edition.label(), motifs, Board.of(Quilt.of(edition.puzzle), level))
 }
 

@@ -6,7 +6,7 @@ import ./boards { Level }
 import ./editions { Edition }
 import ./hints
 import ./page
-import ./patches { Motif, Replacement, has_motif }
+import ./patches { Motif, Replacement, motifs_of }
 import ./puzzles { MotifCount, Puzzle, QuiltSize, Recipe }
 
 // Makes an edge-matching puzzle with exactly one solution, as an SVG page to print and cut out.
@@ -92,7 +92,8 @@ fn main() -> u8 {
 // Says why the replacement is refused and what to try instead, and returns the exit code.
 fn refuse(recipe: Recipe, puzzle: Puzzle, replacement: Replacement) -> u8 {
   Replacement { old_motif, new_motif } = replacement
-  spare = Motif.all.filter(motif => not has_motif(puzzle.sheet.patches, motif))
+  used = motifs_of(puzzle.sheet.patches)
+  spare = Motif.all.filter(motif => not used.has(motif))
   var message: LogLine = "--replace {old_motif}={new_motif} would spoil this puzzle"
   message.add(", which already has the {new_motif}")
   for at, motif in spare {

@@ -127,3 +127,8 @@ pub fn has_motif(patches: [Patch], motif: Motif) -> Bool {
       or patch.west.motif == motif
   })
 }
+
+// Returns the motifs that these patches have, in their usual order.
+pub fn motifs_of(patches: [Patch]) -> List<Motif> {
+  Motif.all.filter(motif => has_motif(patches, motif))
+}

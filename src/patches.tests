@@ -18,3 +18,7 @@ test "a turned copy is the same patch" {
 test "a mirror image is a different patch, and so is one with the other half of a motif" {
   expect are_all_different(patch_list("ABcd AdcB aBcd"))
 }
+
+test "some patches' motifs are listed once each, in their usual order" {
+  expect motifs_of(patch_list("FfCF cccA")) == [:heart, :tree, :boat]
+}

@@ -3,7 +3,7 @@
 import random
 import ./cutting { Sheet }
 import ./designer
-import ./patches { Motif, Patch, Replacement, Side, Turns, are_all_different, has_motif }
+import ./patches { Motif, Patch, Replacement, Side, Turns, are_all_different, has_motif, motifs_of }
 import ./quilts { Layout, Shape, is_a_turning, is_ever_whole, is_finished }
 import ./solver
 
@@ -154,7 +154,26 @@ spec fn keeps_the_rules(shape: Shape, sheet: Sheet) -> Bool {
 }
 
 // Returns none unless the sheet keeps every rule.
-fn Puzzle.of(shape: Shape, motif_count: Int, take sheet: Sheet) -> Puzzle? {
+fn Puzzle.of(shape: Shape, take sheet: Sheet) -> Puzzle? {
+  require sheet.patches.size == shape.cells()
+
+  spec given = old sheet
+  claim if result is some(puzzle) { puzzle.shape == shape and puzzle.sheet == given }
+  claim if keeps_the_rules(shape, given) { result is not none }
+
+  layouts = solver.solve(shape, sheet.patches)
+  if not layouts.has(sheet.answer) { return none }
+  if not layouts.all(layout => quilts.is_same_quilt(shape, sheet.answer, layout)) { return none }
+  if not are_all_different(sheet.patches) or not cutting.hides_answer(shape, sheet) { return none }
+  for motif in motifs_of(sheet.patches) {
+    if not quilts.is_on_a_seam(shape.columns, sheet.patches, sheet.answer, motif) { return none }
+  }
+
+  Puzzle { shape, sheet }
+}
+
+// The same, for a new puzzle, which also has to have as many motifs as were asked for.
+fn check_new(shape: Shape, motif_count: Int, take sheet: Sheet) -> Puzzle? {
   require sheet.patches.size == shape.cells()
 
   spec given = old sheet
@@ -165,19 +184,8 @@ fn Puzzle.of(shape: Shape, motif_count: Int, take sheet: Sheet) -> Puzzle? {
 
   claim if keeps_the_rules(shape, given) and has_the_count { result is not none }
 
-  layouts = solver.solve(shape, sheet.patches)
-  if not layouts.has(sheet.answer) { return none }
-  if not layouts.all(layout => quilts.is_same_quilt(shape, sheet.answer, layout)) { return none }
-  if not are_all_different(sheet.patches) or not cutting.hides_answer(shape, sheet) { return none }
-  for motif in Motif.all {
-    if has_motif(sheet.patches, motif)
-        and not quilts.is_on_a_seam(shape.columns, sheet.patches, sheet.answer, motif) {
-      return none
-    }
-  }
-
-  if Motif.all.count(motif => has_motif(sheet.patches, motif)) != motif_count { return none }
-  Puzzle { shape, sheet }
+  if motifs_of(sheet.patches).size != motif_count { return none }
+  Puzzle.of(shape, sheet)
 }
 
 // Returns none if the patches would break a rule, as they may if they already have the new motif.
@@ -195,8 +203,7 @@ pub fn Puzzle.replaced(self, replacement: Replacement) -> Puzzle? {
     new_motif_keeps_the_rules(self, patches, replacement)
   }
 
-  motif_count = Motif.all.count(motif => has_motif(patches, motif))
-  Puzzle.of(@shape, motif_count, Sheet { patches, answer: @sheet.answer })
+  Puzzle.of(@shape, Sheet { patches, answer: @sheet.answer })
 }
 
 // A motif that the puzzle doesn't have makes no new match.
@@ -242,6 +249,6 @@ pub fn make(recipe: Recipe) -> Outcome uses nothing {
   design = designer.design(shape, motifs, edit rng)
   sheet = cutting.scramble(shape, design.patches, edit rng)
   puzzle =
-    Puzzle.of(shape, recipe.motifs, sheet) else panic("the designed puzzle failed its final check")
+    check_new(shape, recipe.motifs, sheet) else panic("the designed puzzle failed its final check")
   Outcome { puzzle, first_count: design.first_count, alterations: design.alterations }
 }

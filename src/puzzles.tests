@@ -58,7 +58,7 @@ test "so does one whose first quilt is thrown away though the last try left no r
 
 fn check(quilt: Str, motif_count: Int = 6) -> Puzzle? {
   var rng = random.new(0)
-  Puzzle.of(
+  check_new(
     QuiltSize.nine.shape,
     motif_count,
     cutting.scramble(QuiltSize.nine.shape, patch_list(quilt), edit rng),
@@ -92,5 +92,5 @@ test "it refuses more or fewer motifs than were asked for" {
 
 test "it refuses a sheet that isn't scrambled" {
   sheet = Sheet { patches: patch_list(single), answer: quilts.as_given(9) }
-  expect Puzzle.of(QuiltSize.nine.shape, 6, sheet) is none
+  expect check_new(QuiltSize.nine.shape, 6, sheet) is none
 }
