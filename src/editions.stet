@@ -1,5 +1,5 @@
 // A puzzle as it's printed, with one of its motifs replaced if the host asked for that.
-import ./patches { Motif, Replacement, has_motif, is_redrawn }
+import ./patches { Replacement, has_motif, is_redrawn }
 import ./puzzles { Puzzle, Recipe }
 import ./squares { Quilt }
 import ./starters
@@ -60,20 +60,6 @@ pub fn Edition.replacing(recipe: Recipe, original: Puzzle, replacement: Replacem
   puzzle = try original.replaced(replacement)
   proof squares.replacing_commutes(original, puzzle, replacement)
   Edition { recipe, original, replacement, puzzle }
-}
-
-// Returns the motifs that can be drawn in place of this one, in their usual order.
-pub fn motifs_that_work(recipe: Recipe, original: Puzzle, old_motif: Motif) -> List<Motif> {
-  // A motif that's suggested is never refused.
-  claim every new_motif in result {
-    new_motif != old_motif
-      and Edition.replacing(recipe, original, Replacement { old_motif, new_motif }) is not none
-  }
-
-  Motif.all.filter(new_motif => {
-    new_motif != old_motif
-      and Edition.replacing(recipe, original, Replacement { old_motif, new_motif }) is not none
-  })
 }
 
 // Returns the puzzle's number, with all else that a host needs to ask for the same edition again.

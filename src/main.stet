@@ -6,8 +6,9 @@ import ./boards { Level }
 import ./editions { Edition }
 import ./hints
 import ./page
-import ./patches { Motif, Replacement, motifs_of }
+import ./patches { Replacement }
 import ./puzzles { MotifCount, Puzzle, QuiltSize, Recipe }
+import ./refusals
 
 // Makes an edge-matching puzzle with exactly one solution, as an SVG page to print and cut out.
 data Options {
@@ -89,31 +90,10 @@ fn main() -> u8 {
   0
 }
 
-// Says why the replacement is refused and what to try instead, and returns the exit code.
+// Returns the exit code, which is the same as for a wrong option.
 fn refuse(recipe: Recipe, puzzle: Puzzle, replacement: Replacement) -> u8 {
-  Replacement { old_motif, new_motif } = replacement
-  used = motifs_of(puzzle.sheet.patches)
-  spare = Motif.all.filter(motif => not used.has(motif))
-  var message: LogLine = "--replace {old_motif}={new_motif} would spoil this puzzle"
-  message.add(", which already has the {new_motif}")
-  for at, motif in spare {
-    message.add(if at == 0 { ". Try {motif}" } else { " or {motif}" })
-  }
-
-  code = cli.report(cli.invalid("quilt", message))
-  if spare.is_empty() {
-    io.print_error(advice(editions.motifs_that_work(recipe, puzzle, old_motif)))
-  }
-
-  code
-}
-
-fn advice(motifs: [Motif]) -> Text {
-  if motifs.is_empty() {
-    return "Motifs that would work: none. Choose a puzzle with 4 or 5 motifs."
-  }
-
-  "Motifs that would work: {motifs.map(motif => motif.name).join(", ")}."
+  io.print_error(refusals.message(recipe, puzzle, replacement))
+  2
 }
 
 fn summary(recipe: Recipe, outcome: puzzles.Outcome) -> Text {
