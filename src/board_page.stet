@@ -2,9 +2,11 @@
 // patch's own units.
 import markup
 import ./boards { Board, Level }
+import ./colors
+import ./cutting_page
 import ./drawing { patch_units }
 import ./editions { Edition }
-import ./page { page_height, page_width, rounded }
+import ./paper { font_size_to_fit, page_height, page_width, rounded }
 import ./patches { Motif, motifs_of }
 import ./puzzles { QuiltSize, Recipe }
 import ./squares { Quilt }
@@ -21,9 +23,6 @@ table format_of(size: QuiltSize) -> Format {
 // The board lies between the instructions and the key to the motifs.
 const instructions_height = 38
 const key_height = 24
-
-// Fonts differ, so this is a generous width for an average letter, as a share of the font's size.
-const letter_width = 0.6
 
 // The width of each motif's place in the key.
 const key_step = 26
@@ -59,7 +58,7 @@ fn draw(recipe: Recipe, label: Str, motifs: [Motif], board: Board) -> Text {
     part(board, 0, board.columns)
   }
 
-  scale = page.patch_scale(board.squares.size)
+  scale = cutting_page.patch_scale(board.squares.size)
   left = (F64(width) - scale * F64(picture.width)) / 2.0
   top = (F64(instructions_height + height - key_height) - scale * F64(picture.height)) / 2.0
   content: Html = """
@@ -70,7 +69,7 @@ fn draw(recipe: Recipe, label: Str, motifs: [Motif], board: Board) -> Text {
 
     """
 
-  page.document(recipe, if format is :sideways { turned_clockwise(content) } else { content })
+  paper.document(recipe, if format is :sideways { turned_clockwise(content) } else { content })
 }
 
 fn turned_clockwise(content: Html) -> Html {
@@ -86,15 +85,10 @@ fn heading(title: Str, level: Level, middle: Int) -> Html {
   about = "{title}. Print it at actual size."
   font_size = font_size_to_fit(about, 2 * middle - 6, usual: 3.0)
   """
-    <text x="{middle}" y="9" font-size="7.5" fill="#841a2a">Quilt Squares That Match</text>
+    {paper.heading(middle)}
     <text x="{middle}" y="15" font-size="{font_size}">{about}</text>
     {lines}
     """
-}
-
-// With a long number and a replaced motif, a line may be too wide at its usual size.
-fn font_size_to_fit(line: Str, width: Int, usual: F64) -> F64 {
-  min(usual, rounded(F64(width) / (letter_width * F64(line.size))))
 }
 
 fn instructions(level: Level) -> List<Text> {
@@ -143,10 +137,10 @@ fn part(board: Board, first: Int, end: Int) -> Picture {
 fn draw_square(board: Board, square: Size, x: Int, y: Int) -> Html {
   inside: Html = match board.squares[square] {
     some(starter) => drawing.draw_patch(starter, x, y)
-    none => "<text x=\"{x}\" y=\"{y + 6}\" font-size=\"18\" fill=\"#8a7a68\">{squares.name(board.columns, square)}</text>\n"
+    none => "<text x=\"{x}\" y=\"{y + 6}\" font-size=\"18\" fill=\"{colors.faint}\">{squares.name(board.columns, square)}</text>\n"
   }
 
-  "<rect x=\"{x - patch_units / 2}\" y=\"{y - patch_units / 2}\" width=\"{patch_units}\" height=\"{patch_units}\" fill=\"#fffaf0\" stroke=\"#4a3f35\"/>\n{inside}"
+  "<rect x=\"{x - patch_units / 2}\" y=\"{y - patch_units / 2}\" width=\"{patch_units}\" height=\"{patch_units}\" fill=\"{colors.cream}\" stroke=\"{colors.outline}\"/>\n{inside}"
 }
 
 // Draws the left part above the right one. Each is cut with its margin, except along the join,
@@ -157,7 +151,7 @@ fn two_parts(board: Board, title: Str) -> Picture {
   cut_height = left.height + title_height
   drawn: Html = """
     {left.drawn}{title_below(left, title)}{cutting_line(-margin, left.width + margin, cut_height)}
-    <g font-size="8" fill="#841a2a">
+    <g font-size="8" fill="{colors.red}">
     <text x="{left.width / 2}" y="{cut_height + 9}">Cut out both parts on the dashed lines, and tape them together, column {join} to column {join + 1}.</text>
     <text x="{left.width / 2}" y="{cut_height + 20}">Keep the instructions and the key beside the board.</text>
     </g>
@@ -177,7 +171,7 @@ fn title_below(picture: Picture, title: Str) -> Html {
 }
 
 fn cutting_line(left: Int, width: Int, height: Int) -> Html {
-  "<rect x=\"{left}\" width=\"{width}\" height=\"{height}\" fill=\"none\" stroke=\"#3d3229\" stroke-width=\"1\" stroke-dasharray=\"6 4\"/>"
+  "<rect x=\"{left}\" width=\"{width}\" height=\"{height}\" fill=\"none\" stroke=\"{colors.ink}\" stroke-width=\"1\" stroke-dasharray=\"6 4\"/>"
 }
 
 // Draws each motif whole and upright, in front of a line that parts its top from its bottom.
@@ -193,7 +187,7 @@ fn key(motifs: [Motif], middle: Int, top: Int) -> Html {
 
   """
     <g id="key" transform="translate({middle - width / 2} {top + 10})">
-    <path d="M-10 0H{width}" stroke="#8a7a68" stroke-width="0.2"/>
+    <path d="M-10 0H{width}" stroke="{colors.faint}" stroke-width="0.2"/>
     <text x="-4" y="-1.5" font-size="3">top</text><text x="-4" y="3.6" font-size="3">bottom</text>
     {drawn}</g>
 

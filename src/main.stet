@@ -3,9 +3,9 @@ import cli
 import io
 import ./board_page
 import ./boards { Level }
+import ./cutting_page
 import ./editions { Edition }
 import ./hints
-import ./page
 import ./patches { Replacement }
 import ./puzzles { MotifCount, Puzzle, QuiltSize, Recipe }
 import ./refusals
@@ -79,7 +79,7 @@ fn main() -> u8 {
   } else if options.hints {
     hints.text(edition)
   } else {
-    page.svg(edition, has_answer: not options.no_answer)
+    cutting_page.svg(edition, has_answer: not options.no_answer)
   }
 
   io.save_or_print(options.out?.path(), add => add(output)) catch e {

@@ -1,15 +1,13 @@
-// Lays the puzzle out on one page. Lengths are in millimeters.
+// Lays the cutting sheet and the slip out on one page. Lengths are in millimeters.
 import markup
+import ./colors
 import ./cutting
 import ./drawing { patch_units }
 import ./editions { Edition }
-import ./puzzles { Puzzle, Recipe }
+import ./paper { page_width, rounded }
+import ./puzzles { Puzzle }
 
 data Area { left: F64, top: F64, width: F64, height: F64 }
-
-// This fits inside a printer's margins on both A4 and Letter paper.
-pub const page_width = 190
-pub const page_height = 254
 
 const patches_area = Area { left: 3.0, top: 27.0, width: 184.0, height: 168.0 }
 const answer_area = Area { left: 83.0, top: 205.0, width: 104.0, height: 47.0 }
@@ -22,21 +20,7 @@ const binding = 12
 
 pub fn svg(edition: Edition, has_answer: Bool) -> Text uses nothing {
   slip: Html = if has_answer { answer_slip(edition) } else { "" }
-  document(edition.recipe, "{cutting_sheet(edition)}{slip}")
-}
-
-// Returns a whole SVG file, with this on white paper. Every page is the same size and upright, so
-// that they all print with the same settings.
-pub fn document(recipe: Recipe, content: Html) -> Text {
-  page: Html = """
-    <svg xmlns="http://www.w3.org/2000/svg" width="{page_width}mm" height="{page_height}mm" viewBox="0 0 {page_width} {page_height}" font-family="Georgia, 'DejaVu Serif', serif" font-size="3.4" fill="#3d3229">
-    <title>Quilt Squares That Match, no. {recipe.seed}</title>
-    {drawing.fabrics}<rect width="{page_width}" height="{page_height}" fill="#fff"/>
-    {content}</svg>
-
-    """
-
-  page.xml()
+  paper.document(edition.recipe, "{cutting_sheet(edition)}{slip}")
 }
 
 fn cutting_sheet(edition: Edition) -> Html {
@@ -44,12 +28,13 @@ fn cutting_sheet(edition: Edition) -> Html {
   patches = puzzle.sheet.patches
   columns = cutting.columns(patches.size)
   (width, height) = grid_size(patches.size)
+  middle = page_width / 2
   """
     <g id="cutting-sheet" text-anchor="middle" stroke-width="0.5">
-    <text x="95" y="9" font-size="7.5" fill="#841a2a">Quilt Squares That Match</text>
-    <text x="95" y="16.5">Cut out the {patches.size} patches. Move and turn them to make a {puzzle.shape.columns} by {puzzle.shape.rows} quilt, so that wherever</text>
-    <text x="95" y="21.5">two patches meet, a top and a bottom make a whole picture. There is just one such quilt.</text>
-    {centered(patches_area, width, height, drawing.grid(patches, columns, cutting_gap))}<text x="95" y="199.5" font-size="2.6">Puzzle no. {edition.label()}</text>
+    {paper.heading(middle)}
+    <text x="{middle}" y="16.5">Cut out the {patches.size} patches. Move and turn them to make a {puzzle.shape.columns} by {puzzle.shape.rows} quilt, so that wherever</text>
+    <text x="{middle}" y="21.5">two patches meet, a top and a bottom make a whole picture. There is just one such quilt.</text>
+    {centered(patches_area, width, height, drawing.grid(patches, columns, cutting_gap))}<text x="{middle}" y="199.5" font-size="2.6">Puzzle no. {edition.label()}</text>
     </g>
 
     """
@@ -71,8 +56,8 @@ pub fn patch_scale(count: Size) -> F64 {
 fn answer_slip(edition: Edition) -> Html {
   """
     <g id="answer">
-    <path d="M0 202.5H{page_width}" stroke="#3d3229" stroke-width="0.3" stroke-dasharray="2.5 1.5"/>
-    <text x="5" y="216" font-size="5.5" fill="#841a2a">The finished quilt</text>
+    <path d="M0 202.5H{page_width}" stroke="{colors.ink}" stroke-width="0.3" stroke-dasharray="2.5 1.5"/>
+    <text x="5" y="216" font-size="5.5" fill="{colors.red}">The finished quilt</text>
     <text x="5" y="224">Before you hand the puzzle around, cut</text>
     <text x="5" y="229">this slip off along the dashed line.</text>
     <text x="5" y="234">The whole quilt may face any way.</text>
@@ -89,8 +74,8 @@ fn finished_quilt(puzzle: Puzzle) -> Html {
   width = puzzle.shape.rows * patch_units + 2 * binding
   height = puzzle.shape.columns * patch_units + 2 * binding
   picture: Html = """
-    <rect width="{width}" height="{height}" rx="{binding}" fill="#841a2a"/>
-    <rect x="{binding / 2}" y="{binding / 2}" width="{width - binding}" height="{height - binding}" rx="{binding / 2}" fill="none" stroke="#fffaf0" stroke-width="1.5" stroke-dasharray="6 4"/>
+    <rect width="{width}" height="{height}" rx="{binding}" fill="{colors.red}"/>
+    <rect x="{binding / 2}" y="{binding / 2}" width="{width - binding}" height="{height - binding}" rx="{binding / 2}" fill="none" stroke="{colors.cream}" stroke-width="1.5" stroke-dasharray="6 4"/>
     <g transform="translate({width - binding} {binding}) rotate(90)" stroke-width="1.8">
     {drawing.grid(faces, puzzle.shape.columns, 0)}</g>
 
@@ -110,5 +95,3 @@ fn centered(area: Area, width: Int, height: Int, picture: Html) -> Html {
 fn scale_to_fit(area: Area, width: Int, height: Int) -> F64 {
   min(area.width / F64(width), area.height / F64(height))
 }
-
-pub fn rounded(number: F64) -> F64 { (number * 10_000.0).round() / 10_000.0 }
