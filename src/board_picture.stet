@@ -10,7 +10,7 @@ import ./squares
 const margin = 14
 
 // Room between two parts for the note on joining them.
-const parts_gap = 24
+const note_height = 24
 
 // Room below a part's squares for the puzzle's number and level.
 const title_height = 12
@@ -67,13 +67,13 @@ pub fn two_parts(board: Board, title: Str) -> Picture {
     <text x="{left.width / 2}" y="{cut_height + 9}">Cut out both parts on the dashed lines, and tape them together, column {join} to column {join + 1}.</text>
     <text x="{left.width / 2}" y="{cut_height + 20}">Keep the instructions and the key beside the board.</text>
     </g>
-    <g transform="translate(0 {cut_height + parts_gap})">
+    <g transform="translate(0 {cut_height + note_height})">
     {right.drawn}{title_below(right, title)}{cutting_line(0, right.width + margin, cut_height)}
     </g>
 
     """
 
-  Picture { width: left.width, height: 2 * cut_height + parts_gap, drawn }
+  Picture { width: left.width, height: 2 * cut_height + note_height, drawn }
 }
 
 // The heading is cut away, so each part has to say which puzzle and level it's for.

@@ -3,10 +3,10 @@ import ./patches { Half, Patch }
 import ./quilts { Layout, Length, Placement, Shape, is_finished, is_well_laid, shown }
 
 // The halves that a cell's neighbors call for. A side with no neighbor takes anything.
-data Gap { west: Half?, north: Half? }
+data CellNeeds { west: Half?, north: Half? }
 
-// The placements that fit each gap. Looking them up is far quicker than trying every patch.
-type Fits = Map<Gap, List<Placement>>
+// The placements that meet a cell's needs. Looking them up is far quicker than trying every patch.
+type Fits = Map<CellNeeds, List<Placement>>
 
 // Returns each such layout once. A quilt appears once for each way that it can be turned.
 pub fn solve(shape: Shape, patches: [Patch]) -> List<Layout> {
@@ -23,25 +23,25 @@ pub fn solve(shape: Shape, patches: [Patch]) -> List<Layout> {
   found
 }
 
-spec fn fills(patches: [Patch], gap: Gap, placement: Placement) -> Bool {
+spec fn meets(patches: [Patch], needs: CellNeeds, placement: Placement) -> Bool {
   placement.patch < patches.size
-    and (gap.west is none or gap.west == shown(patches, placement).west)
-    and (gap.north is none or gap.north == shown(patches, placement).north)
+    and (needs.west is none or needs.west == shown(patches, placement).west)
+    and (needs.north is none or needs.north == shown(patches, placement).north)
 }
 
-spec fn is_listed(fits: Fits, gap: Gap, placement: Placement) -> Bool {
-  fits.get(gap) is some(placements) and placements.has(placement)
+spec fn is_listed(fits: Fits, needs: CellNeeds, placement: Placement) -> Bool {
+  fits.get(needs) is some(placements) and placements.has(placement)
 }
 
 spec fn lists_all_fits(patches: [Patch], fits: Fits) -> Bool {
-  every gap: Gap, placement: Placement {
-    is_listed(fits, gap, placement) == fills(patches, gap, placement)
+  every needs: CellNeeds, placement: Placement {
+    is_listed(fits, needs, placement) == meets(patches, needs, placement)
   }
 }
 
 spec fn lists_each_once(fits: Fits) -> Bool {
-  every gap: Gap {
-    if fits.get(gap) is some(placements) { placements.all_distinct(placement => placement) }
+  every needs: CellNeeds {
+    if fits.get(needs) is some(placements) { placements.all_distinct(placement => placement) }
   }
 }
 
@@ -52,46 +52,46 @@ fn list_fits(patches: [Patch]) -> Fits {
   for patch in 0..patches.size {
     for turns in 0..4 {
       invariant lists_each_once(fits)
-      invariant every gap: Gap, other: Placement {
-        is_listed(fits, gap, other)
-          == (fills(patches, gap, other)
+      invariant every needs: CellNeeds, other: Placement {
+        is_listed(fits, needs, other)
+          == (meets(patches, needs, other)
             and (other.patch < patch or (other.patch == patch and other.turns < turns)))
       }
 
       placement = Placement { patch, turns }
       face = placement.face(patches)
-      add_fit(edit fits, Gap { west: none, north: none }, placement)
-      add_fit(edit fits, Gap { west: face.west, north: none }, placement)
-      add_fit(edit fits, Gap { west: none, north: face.north }, placement)
-      add_fit(edit fits, Gap { west: face.west, north: face.north }, placement)
+      add_fit(edit fits, CellNeeds { west: none, north: none }, placement)
+      add_fit(edit fits, CellNeeds { west: face.west, north: none }, placement)
+      add_fit(edit fits, CellNeeds { west: none, north: face.north }, placement)
+      add_fit(edit fits, CellNeeds { west: face.west, north: face.north }, placement)
     }
   }
 
   fits
 }
 
-fn add_fit(edit fits: Fits, gap: Gap, placement: Placement) {
-  claim every any_gap: Gap, other: Placement {
-    is_listed(fits, any_gap, other)
-      == (is_listed(old fits, any_gap, other) or (any_gap == gap and other == placement))
+fn add_fit(edit fits: Fits, needs: CellNeeds, placement: Placement) {
+  claim every any_needs: CellNeeds, other: Placement {
+    is_listed(fits, any_needs, other)
+      == (is_listed(old fits, any_needs, other) or (any_needs == needs and other == placement))
   }
 
-  claim if lists_each_once(old fits) and not is_listed(old fits, gap, placement) {
+  claim if lists_each_once(old fits) and not is_listed(old fits, needs, placement) {
     lists_each_once(fits)
   }
 
-  fits.get_or_insert(gap, []).push(placement)
+  fits.get_or_insert(needs, []).push(placement)
 }
 
-fn next_gap(columns: Length, patches: [Patch], laid: [Placement]) -> Gap {
+fn next_needs(columns: Length, patches: [Patch], laid: [Placement]) -> CellNeeds {
   cell = laid.size
-  var gap = Gap { west: none, north: none }
-  if cell % columns > 0 { gap.west = laid[cell - 1].face(patches).east.partner() }
+  var needs = CellNeeds { west: none, north: none }
+  if cell % columns > 0 { needs.west = laid[cell - 1].face(patches).east.partner() }
   if cell >= columns {
-    gap.north = laid[cell - columns].face(patches).south.partner()
+    needs.north = laid[cell - columns].face(patches).south.partner()
   }
 
-  gap
+  needs
 }
 
 // Adds every finished layout that begins with `laid` to `found`, once each.
@@ -118,7 +118,7 @@ fn lay_the_rest(
     return
   }
 
-  candidates = fits.get(next_gap(columns, patches, laid)) else return
+  candidates = fits.get(next_needs(columns, patches, laid)) else return
   for at, candidate in candidates {
     invariant laid == old laid
     invariant found.all_distinct(layout => layout)

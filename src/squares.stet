@@ -173,8 +173,8 @@ pub fn Quilt.is_sure(self, laid: [Square], square: Square) -> Bool {
   claim result == needs_no_guess(self, laid, square)
 
   if laid.has(square) { return false }
-  gap = @gap(laid, square)
-  if gap == Gap {} { return false }
+  needs = @needs_of(laid, square)
+  if needs == SquareNeeds {} { return false }
 
   // The square's own patch matches, so it's sure unless another does.
   spec own = Placement { patch: square, turns: 0 }
@@ -192,7 +192,7 @@ pub fn Quilt.is_sure(self, laid: [Square], square: Square) -> Bool {
         }
       }
 
-      if (home != square or turns != 0) and gap.takes(patch.turned(turns)) {
+      if (home != square or turns != 0) and needs.are_met_by(patch.turned(turns)) {
         prove is_a_match(self, laid, square, Placement { patch: home, turns })
         return false
       }
@@ -203,37 +203,42 @@ pub fn Quilt.is_sure(self, laid: [Square], square: Square) -> Bool {
 }
 
 // The halves that a square's laid neighbors call for. A side with no neighbor takes anything.
-data Gap { north: Half? = none, east: Half? = none, south: Half? = none, west: Half? = none }
+data SquareNeeds {
+  north: Half? = none,
+  east: Half? = none,
+  south: Half? = none,
+  west: Half? = none,
+}
 
-fn Gap.takes(self, face: Patch) -> Bool {
+fn SquareNeeds.are_met_by(self, face: Patch) -> Bool {
   (@north is none or @north == face.north)
     and (@east is none or @east == face.east)
     and (@south is none or @south == face.south)
     and (@west is none or @west == face.west)
 }
 
-fn Quilt.gap(self, laid: [Square], square: Square) -> Gap {
+fn Quilt.needs_of(self, laid: [Square], square: Square) -> SquareNeeds {
   require square < @patches.size
 
   proved require are_on(self, laid)
-  claim (result != Gap {}) == any other in laid { touch(@columns, other, square) }
+  claim (result != SquareNeeds {}) == any other in laid { touch(@columns, other, square) }
   claim every face: Patch {
-    result.takes(face) == matches_neighbors(self, laid, square, face)
+    result.are_met_by(face) == matches_neighbors(self, laid, square, face)
   }
 
-  var gap = Gap {}
+  var needs = SquareNeeds {}
   if square >= @columns and laid.has(square - @columns) {
-    gap.north = @patches[square - @columns].south.partner()
+    needs.north = @patches[square - @columns].south.partner()
   }
 
   if (square + 1) % @columns > 0 and laid.has(square + 1) {
-    gap.east = @patches[square + 1].west.partner()
+    needs.east = @patches[square + 1].west.partner()
   }
 
-  if laid.has(square + @columns) { gap.south = @patches[square + @columns].north.partner() }
+  if laid.has(square + @columns) { needs.south = @patches[square + @columns].north.partner() }
   if square % @columns > 0 and laid.has(square - 1) {
-    gap.west = @patches[square - 1].east.partner()
+    needs.west = @patches[square - 1].east.partner()
   }
 
-  gap
+  needs
 }

@@ -58,9 +58,9 @@ pub fn find(quilt: Quilt) -> List<Square> {
 // has at most 16 squares, so there are at most 65,536 sets to try in all.
 fn first_that_finishes(quilt: Quilt, chosen: [Square], count: Size) -> List<Square>? {
   proved require is_a_set(quilt, chosen) and chosen.size <= count
-  claim if result is some(found) { is_an_answer(quilt, chosen, count, found) }
+  claim if result is some(found) { is_a_finishing_set(quilt, chosen, count, found) }
   claim every other: List<Square> {
-    if is_an_answer(quilt, chosen, count, other) {
+    if is_a_finishing_set(quilt, chosen, count, other) {
       result is some(found) and comes_first(found, other)
     }
   }
@@ -72,7 +72,7 @@ fn first_that_finishes(quilt: Quilt, chosen: [Square], count: Size) -> List<Squa
   next = if chosen.last() is some(last) { last + 1 } else { 0 }
   for square in next..quilt.patches.size {
     invariant every other: List<Square> {
-      if is_an_answer(quilt, chosen, count, other) { other[chosen.size] >= square }
+      if is_a_finishing_set(quilt, chosen, count, other) { other[chosen.size] >= square }
     }
 
     if first_that_finishes(quilt, chosen + [square], count) is some(found) { return found }
@@ -81,7 +81,8 @@ fn first_that_finishes(quilt: Quilt, chosen: [Square], count: Size) -> List<Squa
   none
 }
 
-spec fn is_an_answer(quilt: Quilt, chosen: [Square], count: Int, given: [Square]) -> Bool {
+// Whether `given` is a set of `count` squares that begins with `chosen` and can finish the quilt.
+spec fn is_a_finishing_set(quilt: Quilt, chosen: [Square], count: Int, given: [Square]) -> Bool {
   chosen.is_prefix_of(given)
     and given.size == count
     and is_a_set(quilt, given)
