@@ -1,6 +1,6 @@
 // Decides which patches a board shows.
+import ./layouts { Length }
 import ./patches { Patch }
-import ./quilts { Length }
 import ./squares { Quilt, Square }
 import ./starters { are_the_starters }
 

@@ -1,7 +1,7 @@
 // Scrambles a quilt's patches for the cutting sheet.
 import random { Rng }
+import ./layouts { Layout, Length, Placement, Shape, are_whole, touch }
 import ./patches { Patch }
-import ./quilts { Layout, Length, Placement, Shape, are_whole, touch }
 
 pub data Sheet {
   patches: List<Patch>,  // in the order that they're printed, and facing as they're printed
@@ -13,21 +13,22 @@ pub fn columns(count: Size) -> Length {
   if count <= 9 { 3 } else { 4 }
 }
 
-pub fn scramble(shape: Shape, quilt: [Patch], edit rng: Rng) -> Sheet {
-  require quilt.size == shape.cells()
+// `sewn` has the patch in each cell of the upright quilt, facing as it does there.
+pub fn scramble(shape: Shape, sewn: [Patch], edit rng: Rng) -> Sheet {
+  require sewn.size == shape.cells()
 
   // With fewer patches, there may be no way to keep all neighbors apart.
-  require quilt.size >= 9
+  require sewn.size >= 9
 
   loop {
-    sheet = deal(quilt, edit rng)
+    sheet = deal(sewn, edit rng)
     if hides_answer(shape, sheet) { return sheet }
   }
 }
 
-fn deal(quilt: [Patch], edit rng: Rng) -> Sheet {
+fn deal(sewn: [Patch], edit rng: Rng) -> Sheet {
   first_turn = rng.below(4)
-  var places = List.filled_by(quilt.size, place => place)
+  var places = List.filled_by(sewn.size, place => place)
   var answer = List<Placement>()
   rng.shuffle(edit places)
   for at, place in places {
@@ -36,9 +37,9 @@ fn deal(quilt: [Patch], edit rng: Rng) -> Sheet {
 
   rng.shuffle(edit answer)
 
-  var patches = copy quilt
+  var patches = copy sewn
   for cell, placement in answer {
-    patches[placement.patch] = quilt[cell].turned((4 - placement.turns) % 4)
+    patches[placement.patch] = sewn[cell].turned((4 - placement.turns) % 4)
   }
 
   Sheet { patches, answer }

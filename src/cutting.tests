@@ -7,10 +7,10 @@ const nine = Shape { columns: 3, rows: 3 }
 test "the answer puts the scrambled patches back as they were" (seed: u64) {
   shape = each(nine, Shape { columns: 2, rows: 5 })
   var rng = random.new(seed)
-  quilt = designer.design(shape, Motif.all, edit rng).patches
-  sheet = scramble(shape, quilt, edit rng)
-  expect sheet.answer.map(placement => placement.face(sheet.patches)) == quilt
-  expect Set.of(sheet.answer.map(placement => placement.patch)).size == quilt.size
+  sewn = designer.design(shape, Motif.all, edit rng).patches
+  sheet = scramble(shape, sewn, edit rng)
+  expect sheet.answer.map(placement => placement.face(sheet.patches)) == sewn
+  expect Set.of(sheet.answer.map(placement => placement.patch)).size == sewn.size
 }
 
 const unmatched = "AAAA AAAA AAAA AAAA AAAA AAAA AAAA AAAA AAAA"

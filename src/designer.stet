@@ -1,7 +1,7 @@
 // Sews a random quilt, and alters its edges until its patches make no other.
 import random { Rng }
+import ./layouts { Edge, Layout, Placement, Seam, Shape, is_a_turning, is_finished }
 import ./patches { End, Half, Motif, Patch, Side }
-import ./quilts { Edge, Layout, Placement, Seam, Shape, is_a_turning, is_finished }
 import ./solver
 
 // A quilt whose alterations have stopped helping is thrown away after this many tries.
@@ -14,7 +14,7 @@ pub data Design {
 }
 
 pub fn design(shape: Shape, motifs: [Motif], edit rng: Rng) -> Design {
-  require 1 <= motifs.size <= quilts.seams(shape.cells(), shape.columns).size
+  require 1 <= motifs.size <= layouts.seams(shape.cells(), shape.columns).size
 
   loop {
     patches = sew(shape, motifs, edit rng)
@@ -35,7 +35,7 @@ fn sew(shape: Shape, motifs: [Motif], edit rng: Rng) -> List<Patch> {
     })
   }
 
-  var seams = quilts.seams(shape.cells(), shape.columns)
+  var seams = layouts.seams(shape.cells(), shape.columns)
   rng.shuffle(edit seams)
   for at, seam in seams {
     half = random_half([motifs[at % motifs.size]], edit rng)
@@ -67,7 +67,7 @@ fn change_edge(edit patches: [Patch], seams: [Seam], edge: Edge, half: Half) {
 // takes the last of a motif out of the quilt. Twin patches go too, since swapping them makes a
 // rival.
 fn remove_rivals(shape: Shape, motifs: [Motif], take start: List<Patch>, edit rng: Rng) -> Design? {
-  seams = quilts.seams(shape.cells(), shape.columns)
+  seams = layouts.seams(shape.cells(), shape.columns)
   var patches = start, rivals = find_rivals(shape, patches), alterations = 0
   first_count = 1 + rivals.size / shape.turnings()
   for _ in 0..tries_per_quilt {
@@ -106,13 +106,13 @@ fn find_rivals(shape: Shape, patches: [Patch]) -> List<Layout> {
   claim every layout: Layout {
     result.has(layout)
       == (is_finished(shape.columns, patches, layout)
-        and not is_a_turning(shape, quilts.as_given(patches.size), layout))
+        and not is_a_turning(shape, layouts.as_given(patches.size), layout))
   }
 
   claim result.all_distinct(layout => layout)
 
-  intended = quilts.as_given(patches.size)
-  solver.solve(shape, patches).filter(layout => not quilts.is_same_quilt(shape, intended, layout))
+  intended = layouts.as_given(patches.size)
+  solver.solve(shape, patches).filter(layout => not layouts.is_same_quilt(shape, intended, layout))
 }
 
 // Returns the edges, as the intended quilt names them, that only the rival joins together.

@@ -7,9 +7,9 @@ const four_motifs: List<Motif> = [:heart, :house, :tree, :star]
 test "a design makes one quilt, which shows every motif" (seed: u64) {
   var rng = random.new(seed)
   patches = design(nine, four_motifs, edit rng).patches
-  layouts = solver.solve(nine, patches)
-  expect layouts.size == 4 and layouts.has(quilts.as_given(9))
-  expect Set.of(quilts.seams(9, 3).map(seam => seam.first.half(patches).motif))
+  found = solver.solve(nine, patches)
+  expect found.size == 4 and found.has(layouts.as_given(9))
+  expect Set.of(layouts.seams(9, 3).map(seam => seam.first.half(patches).motif))
     == Set.of(four_motifs)
 }
 
@@ -18,7 +18,7 @@ test "an alteration never takes the last of a motif off the seams" {
   square = Shape { columns: 2, rows: 2 }
   var rng = random.new(each(0..20))
   patches = design(square, four_motifs, edit rng).patches
-  expect Set.of(quilts.seams(4, 2).map(seam => seam.first.half(patches).motif))
+  expect Set.of(layouts.seams(4, 2).map(seam => seam.first.half(patches).motif))
     == Set.of(four_motifs)
 }
 
@@ -26,7 +26,7 @@ test "twin patches count as a second quilt, and are altered until they differ" {
   square = Shape { columns: 2, rows: 2 }
   twins = patch_list("EABE EEba baEE BEEA")
   var rng = random.new(each(0..10))
-  expect solver.solve(square, twins).has(quilts.as_given(4)) and not are_all_different(twins)
+  expect solver.solve(square, twins).has(layouts.as_given(4)) and not are_all_different(twins)
 
   altered = remove_rivals(square, four_motifs[..2], twins, edit rng) else panic("it gave up")
   expect altered.first_count == solver.solve(square, twins).size / 4
@@ -38,7 +38,7 @@ test "twin patches count as a second quilt, and are altered until they differ" {
 fn count_quilts(shape: Shape, patches: [Patch]) -> Int {
   var kept = List<Layout>()
   for found in solver.solve(shape, patches) {
-    if not kept.any(other => quilts.is_same_quilt(shape, other, found)) { kept.push(found) }
+    if not kept.any(other => layouts.is_same_quilt(shape, other, found)) { kept.push(found) }
   }
 
   kept.size
@@ -64,6 +64,6 @@ test "a patch that fits its place in two ways makes two quilts, though they look
 
 test "only the seams that a rival makes up are altered" {
   // Patch 3 is turned in its corner, so that its south meets patch 2, and its west meets patch 1.
-  edges = falsely_joined_edges(quilts.seams(4, 2), layout("00 10 20 31"))
+  edges = falsely_joined_edges(layouts.seams(4, 2), layout("00 10 20 31"))
   expect edges.map(edge => "{edge.cell}{edge.side}") == ["2east", "3south", "1south", "3west"]
 }

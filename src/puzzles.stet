@@ -3,8 +3,8 @@
 import random
 import ./cutting { Sheet }
 import ./designer
+import ./layouts { Layout, Shape, is_a_turning, is_ever_whole, is_finished }
 import ./patches { Motif, Patch, Replacement, Side, Turns, are_all_different, has_motif, motifs_of }
-import ./quilts { Layout, Shape, is_a_turning, is_ever_whole, is_finished }
 import ./solver
 
 // Fewer motifs make more false starts, so the larger quilts usually get more of them.
@@ -62,7 +62,7 @@ pub type Puzzle { pub readonly shape: Shape, pub readonly sheet: Sheet }
 pub proof fn has_no_other_quilt_on_its_side(puzzle: Puzzle, sideways: Layout) {
   require is_finished(puzzle.shape.rows, puzzle.sheet.patches, sideways)
 
-  spec upright = quilts.stood_upright(puzzle.shape, puzzle.sheet.patches, sideways)
+  spec upright = layouts.stood_upright(puzzle.shape, puzzle.sheet.patches, sideways)
   claim is_a_turning(puzzle.shape, puzzle.sheet.answer, upright)
 }
 
@@ -76,9 +76,9 @@ pub proof fn is_never_printed_solved(puzzle: Puzzle, printed: Layout) {
   // The first two patches on the sheet would be neighbors in the quilt.
   answer = puzzle.sheet.answer
   if is_finished(puzzle.shape.columns, puzzle.sheet.patches, printed) {
-    (first, second) = quilts.turned_to_the_start(puzzle.shape, answer, printed)
+    (first, second) = layouts.turned_to_the_start(puzzle.shape, answer, printed)
     prove answer[first].patch == 0 and answer[second].patch == 1
-    prove quilts.touch(cutting.columns(answer.size), 0, 1)
+    prove layouts.touch(cutting.columns(answer.size), 0, 1)
   }
 }
 
@@ -98,10 +98,10 @@ pub proof fn is_never_solved_where_it_lies(puzzle: Puzzle, printed: Layout) {
   } else if is_finished(width, puzzle.sheet.patches, printed) {
     // The last patches of the sheet's first two rows would be neighbors in the quilt.
     answer = puzzle.sheet.answer
-    upright = quilts.stood_upright(puzzle.shape, puzzle.sheet.patches, printed)
-    (first, second) = quilts.turned_to_the_start(puzzle.shape, answer, upright)
+    upright = layouts.stood_upright(puzzle.shape, puzzle.sheet.patches, printed)
+    (first, second) = layouts.turned_to_the_start(puzzle.shape, answer, upright)
     prove answer[first].patch == width - 1 and answer[second].patch == 2 * width - 1
-    prove quilts.touch(width, width - 1, 2 * width - 1)
+    prove layouts.touch(width, width - 1, 2 * width - 1)
   }
 }
 
@@ -115,7 +115,7 @@ pub proof fn cannot_be_solved_without_turning(puzzle: Puzzle, moved: Layout, tur
   // All of the answer's patches would face the same way too.
   if is_finished(puzzle.shape.columns, puzzle.sheet.patches, moved) {
     answer = puzzle.sheet.answer
-    quilts.turning_keeps_one_facing(puzzle.shape, answer, moved, turns)
+    layouts.turning_keeps_one_facing(puzzle.shape, answer, moved, turns)
     prove answer.count(placement => placement.turns == answer[0].turns) == answer.size
   }
 }
@@ -132,7 +132,7 @@ pub proof fn cannot_be_solved_sideways_without_turning(
   claim not is_finished(puzzle.shape.rows, puzzle.sheet.patches, moved)
 
   if is_finished(puzzle.shape.rows, puzzle.sheet.patches, moved) {
-    upright = quilts.stood_upright(puzzle.shape, puzzle.sheet.patches, moved)
+    upright = layouts.stood_upright(puzzle.shape, puzzle.sheet.patches, moved)
     cannot_be_solved_without_turning(puzzle, upright, (turns + 3) % 4)
   }
 }
@@ -161,12 +161,12 @@ fn Puzzle.of(shape: Shape, take sheet: Sheet) -> Puzzle? {
   claim if result is some(puzzle) { puzzle.shape == shape and puzzle.sheet == given }
   claim if keeps_the_rules(shape, given) { result is not none }
 
-  layouts = solver.solve(shape, sheet.patches)
-  if not layouts.has(sheet.answer) { return none }
-  if not layouts.all(layout => quilts.is_same_quilt(shape, sheet.answer, layout)) { return none }
+  found = solver.solve(shape, sheet.patches)
+  if not found.has(sheet.answer) { return none }
+  if not found.all(layout => layouts.is_same_quilt(shape, sheet.answer, layout)) { return none }
   if not are_all_different(sheet.patches) or not cutting.hides_answer(shape, sheet) { return none }
   for motif in motifs_of(sheet.patches) {
-    if not quilts.is_on_a_seam(shape.columns, sheet.patches, sheet.answer, motif) { return none }
+    if not layouts.is_on_a_seam(shape.columns, sheet.patches, sheet.answer, motif) { return none }
   }
 
   Puzzle { shape, sheet }

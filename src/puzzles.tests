@@ -56,12 +56,12 @@ test "so does one whose first quilt is thrown away though the last try left no r
   )
 }
 
-fn check(quilt: Str, motif_count: Int = 6) -> Puzzle? {
+fn check(sewn: Str, motif_count: Int = 6) -> Puzzle? {
   var rng = random.new(0)
   check_new(
     QuiltSize.nine.shape,
     motif_count,
-    cutting.scramble(QuiltSize.nine.shape, patch_list(quilt), edit rng),
+    cutting.scramble(QuiltSize.nine.shape, patch_list(sewn), edit rng),
   )
 }
 
@@ -91,6 +91,6 @@ test "it refuses more or fewer motifs than were asked for" {
 }
 
 test "it refuses a sheet that isn't scrambled" {
-  sheet = Sheet { patches: patch_list(single), answer: quilts.as_given(9) }
+  sheet = Sheet { patches: patch_list(single), answer: layouts.as_given(9) }
   expect check_new(QuiltSize.nine.shape, 6, sheet) is none
 }

@@ -1,7 +1,7 @@
 // Short ways for tests to write patches, layouts and quilts.
+import ./layouts { Layout, Placement }
 import ./patches { Half, Motif, Patch }
 import ./puzzles { MotifCount, QuiltSize, Recipe }
-import ./quilts { Layout, Placement }
 import ./squares { Quilt }
 
 // The letters a to f stand for the motifs. A capital is a top half, and a small letter a bottom

@@ -1,6 +1,6 @@
 // Finds every way to lay patches out so that each inner edge completes a motif.
+import ./layouts { Layout, Length, Placement, Shape, is_finished, is_well_laid, shown }
 import ./patches { Half, Patch }
-import ./quilts { Layout, Length, Placement, Shape, is_finished, is_well_laid, shown }
 
 // The halves that a cell's neighbors call for. A side with no neighbor takes anything.
 data CellNeeds { west: Half?, north: Half? }

@@ -20,20 +20,20 @@ test "counts every order and turn when they all match" {
 
 // Tries every patch and turn in every cell, and only then looks at the edges.
 fn solve_slowly(columns: Int, patches: [Patch]) -> List<Layout> {
-  var layouts: List<Layout> = [[]]
+  var tried: List<Layout> = [[]]
   for _ in patches {
     var longer = List<Layout>()
-    for start in layouts {
+    for start in tried {
       for patch in 0..patches.size {
         if start.any(placement => placement.patch == patch) { continue }
         for turns in 0..4 { longer.push(start + [Placement { patch, turns }]) }
       }
     }
 
-    layouts = longer
+    tried = longer
   }
 
-  layouts.filter(candidate => completes_every_motif(columns, patches, candidate))
+  tried.filter(candidate => completes_every_motif(columns, patches, candidate))
 }
 
 fn completes_every_motif(columns: Int, patches: [Patch], candidate: [Placement]) -> Bool {

@@ -1,7 +1,7 @@
 // The squares of a board, and when a visitor can be sure of the patch that goes on one.
+import ./layouts { Length, Placement, are_whole, cell_on_its_side, shown, touch }
 import ./patches { Half, Motif, Patch, Replacement, has_motif }
 import ./puzzles { Puzzle }
-import ./quilts { Length, Placement, are_whole, cell_on_its_side, shown, touch }
 
 // Squares are numbered from 0, in reading order, as the slip shows the quilt.
 pub type Square = Size

@@ -1,4 +1,5 @@
-// What it means to lay patches out as a quilt, and when two layouts are the same quilt.
+// What it means to lay patches out as a quilt, and when two layouts are the same quilt. A layout
+// is upright unless it's called sideways, and is made of cells. The slip's quilt has squares.
 import ./patches { Half, Motif, Patch, Side, Turns }
 
 pub type Length = Int where 1 <= it <= 16
