@@ -8,7 +8,7 @@ import ./editions { Edition }
 import ./paper { font_size_to_fit, page_height, page_width, rounded }
 import ./patches { Motif, motifs_of }
 import ./puzzles { QuiltSize, Recipe }
-import ./squares { Quilt }
+import ./slip_quilts { SlipQuilt }
 
 type Format = upright | sideways | two_parts
 
@@ -28,7 +28,7 @@ const key_step = 26
 
 pub fn svg(edition: Edition, level: Level) -> Text uses nothing {
   motifs = motifs_of(edition.puzzle.sheet.patches)
-  draw(edition.recipe, edition.label(), motifs, Board.of(Quilt.of(edition.puzzle), level))
+  draw(edition.recipe, edition.label(), motifs, Board.of(SlipQuilt.of(edition.puzzle), level))
 }
 
 // What's printed above and below the board.

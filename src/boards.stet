@@ -1,7 +1,8 @@
 // Decides which patches a board shows.
 import ./layouts { Length }
 import ./patches { Patch }
-import ./squares { Quilt, Square }
+import ./slip_quilts { SlipQuilt }
+import ./squares { Square }
 import ./starters { are_the_starters }
 
 pub type Level = easy | medium | hard
@@ -11,7 +12,7 @@ pub type Level = easy | medium | hard
 pub data Board { level: Level, columns: Length, squares: List<Patch?> }
 
 // Whether the board has this level's starters, each as on the slip, and no other patch.
-pub spec fn shows_only(board: Board, level: Level, quilt: Quilt, given: [Square]) -> Bool {
+pub spec fn shows_only(board: Board, level: Level, quilt: SlipQuilt, given: [Square]) -> Bool {
   board.squares.size == quilt.patches.size and every square, patch in quilt.patches {
     is_shown = match level {
       :easy => given.has(square)
@@ -23,7 +24,7 @@ pub spec fn shows_only(board: Board, level: Level, quilt: Quilt, given: [Square]
   }
 }
 
-pub fn Board.of(quilt: Quilt, level: Level) -> Board {
+pub fn Board.of(quilt: SlipQuilt, level: Level) -> Board {
   claim result.level == level and result.columns == quilt.columns
   claim any given: List<Square> {
     are_the_starters(quilt, given) and shows_only(result, level, quilt, given)

@@ -1,7 +1,7 @@
 // A puzzle as it's printed, with one of its motifs replaced if the host asked for that.
 import ./patches { Replacement, has_motif, is_redrawn }
 import ./puzzles { Puzzle, Recipe }
-import ./squares { Quilt }
+import ./slip_quilts { SlipQuilt }
 import ./starters
 
 pub type Edition {
@@ -26,7 +26,7 @@ pub type Edition {
   }
 
   // The starters are on the same squares as before.
-  claim starters.find(Quilt.of(@puzzle)) == starters.find(Quilt.of(@original))
+  claim starters.find(SlipQuilt.of(@puzzle)) == starters.find(SlipQuilt.of(@original))
 
 pub fn Edition.plain(recipe: Recipe, puzzle: Puzzle) -> Edition {
   Edition { recipe, original: puzzle, replacement: none, puzzle }
@@ -49,16 +49,16 @@ pub fn Edition.replacing(recipe: Recipe, original: Puzzle, replacement: Replacem
   }
 
   // The starters go first, since it can take many seconds to count the quilts of three motifs.
-  quilt = Quilt.of(original)
+  quilt = SlipQuilt.of(original)
   (before, after) = (starters.find(quilt), starters.find(quilt.replaced(replacement)))
   proof if not has_motif(original.sheet.patches, replacement.new_motif) {
-    squares.has_no_other_motif(original, replacement.new_motif)
+    slip_quilts.has_no_other_motif(original, replacement.new_motif)
     starters.new_motif_keeps_the_starters(quilt, replacement, before, after)
   }
 
   if after != before { return none }
   puzzle = try original.replaced(replacement)
-  proof squares.replacing_commutes(original, puzzle, replacement)
+  proof slip_quilts.replacing_commutes(original, puzzle, replacement)
   Edition { recipe, original, replacement, puzzle }
 }
 

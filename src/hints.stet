@@ -1,11 +1,12 @@
 // Writes the hints that a host reads out, one for each square.
 import ./editions { Edition }
 import ./patches { Patch, Side }
-import ./squares { Quilt, Square }
+import ./slip_quilts { SlipQuilt }
+import ./squares { Square }
 import ./starters { are_the_starters, covers, follows_from, takes_the_first }
 
 pub fn text(edition: Edition) -> Text uses nothing {
-  quilt = Quilt.of(edition.puzzle)
+  quilt = SlipQuilt.of(edition.puzzle)
   (given, order) = starters_and_order(edition)
   var lines = """
     Hints for puzzle no. {edition.label()}. Edges go clockwise from the top.
@@ -24,12 +25,12 @@ pub fn text(edition: Edition) -> Text uses nothing {
 fn starters_and_order(edition: Edition) -> (List<Square>, List<Square>) {
   // For the patches that the visitor holds, each square has one hint: the starters, and then each
   // time the first square that's sure.
-  spec printed = Quilt.of(edition.puzzle)
+  spec printed = SlipQuilt.of(edition.puzzle)
   claim are_the_starters(printed, result.0) and follows_from(printed, result.0, result.1)
   claim takes_the_first(printed, result.0.size, result.1)
   claim covers(printed, result.1) and result.1.all_distinct(square => square)
 
-  quilt = Quilt.of(edition.puzzle)
+  quilt = SlipQuilt.of(edition.puzzle)
   given = starters.find(quilt)
   (given, starters.fill(quilt, given))
 }

@@ -2,7 +2,7 @@
 import ./layouts { Layout, Placement }
 import ./patches { Half, Motif, Patch }
 import ./puzzles { MotifCount, QuiltSize, Recipe }
-import ./squares { Quilt }
+import ./slip_quilts { SlipQuilt }
 
 // The letters a to f stand for the motifs. A capital is a top half, and a small letter a bottom
 // one.
@@ -23,6 +23,6 @@ pub fn layout(words: Str) -> Layout {
   words.words().map(word => Placement { patch: word[0] - '0', turns: word[1] - '0' })
 }
 
-pub fn quilt_of(size: QuiltSize, motifs: MotifCount, seed: u64) -> Quilt {
-  Quilt.of(puzzles.make(Recipe { size, motifs, seed }).puzzle)
+pub fn quilt_of(size: QuiltSize, motifs: MotifCount, seed: u64) -> SlipQuilt {
+  SlipQuilt.of(puzzles.make(Recipe { size, motifs, seed }).puzzle)
 }

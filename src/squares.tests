@@ -1,21 +1,10 @@
-import ./samples { patch_list, quilt_of }
+import ./slip_quilts { small }
 
 expect [0, 1, 6, 7, 13].map(square => name(7, square)) == ["A1", "A2", "A7", "B1", "B7"]
 expect name(4, 15) == "D4"
 
-test "the quilt lies on its side, as on the slip" {
-  quilt = quilt_of(:ten, 6, 23)
-  expect quilt == Quilt {
-    columns: 5,
-    patches: patch_list("ccbB BdBC BACD FEfa efbe BceE bdCC cAcD FEAa BEde"),
-  }
-}
-
-// Two rows of two squares.
-fn small(words: Str) -> Quilt { Quilt { columns: 2, patches: patch_list(words) } }
-
-fn sure_squares(quilt: Quilt, laid: [Square]) -> List<Int> {
-  [0, 1, 2, 3].filter(square => quilt.is_sure(laid, square))
+fn sure_squares(quilt: SlipQuilt, laid: [Square]) -> List<Int> {
+  [0, 1, 2, 3].filter(square => is_sure(quilt, laid, square))
 }
 
 test "a square is sure only while it's empty and shares an edge with a laid patch" {
@@ -30,12 +19,12 @@ test "a square is sure only while it's empty and shares an edge with a laid patc
 
 test "a second patch that matches spoils it, until that patch is laid" {
   quilt = small("EABE EECa baEE cEEA")
-  expect not quilt.is_sure([0], 1)
-  expect quilt.is_sure([0, 2], 1)
+  expect not is_sure(quilt, [0], 1)
+  expect is_sure(quilt, [0, 2], 1)
 }
 
 test "so does a second way to turn the right patch, until another neighbor rules that out" {
   quilt = small("EABE aECa bDEE cEEd")
-  expect not quilt.is_sure([0], 1)
-  expect quilt.is_sure([0, 3], 1)
+  expect not is_sure(quilt, [0], 1)
+  expect is_sure(quilt, [0, 3], 1)
 }

@@ -1,25 +1,26 @@
 // Finds the fewest squares that a visitor has to be given, to finish the quilt without a guess.
 import ./patches { Replacement, has_motif }
-import ./squares { Quilt, Square, are_on, needs_no_guess }
+import ./slip_quilts { SlipQuilt }
+import ./squares { Square, are_on, needs_no_guess }
 
 // Whether a visitor who's given some squares can go on to lay the others, in this order, without a
 // guess.
-pub spec fn follows_from(quilt: Quilt, given: [Square], order: [Square]) -> Bool {
+pub spec fn follows_from(quilt: SlipQuilt, given: [Square], order: [Square]) -> Bool {
   given.is_prefix_of(order)
     and every at in given.size..order.size { needs_no_guess(quilt, order[..at], order[at]) }
 }
 
-pub spec fn covers(quilt: Quilt, laid: [Square]) -> Bool {
+pub spec fn covers(quilt: SlipQuilt, laid: [Square]) -> Bool {
   every square in 0..quilt.patches.size { laid.has(square) }
 }
 
 // Whether the quilt can be finished from these squares, by filling sure ones in some order.
-pub spec fn can_finish(quilt: Quilt, given: [Square]) -> Bool {
+pub spec fn can_finish(quilt: SlipQuilt, given: [Square]) -> Bool {
   any order: List<Square> { follows_from(quilt, given, order) and covers(quilt, order) }
 }
 
 // Whether these are some of the quilt's squares, each listed once, in reading order.
-pub spec fn is_a_set(quilt: Quilt, given: [Square]) -> Bool {
+pub spec fn is_a_set(quilt: SlipQuilt, given: [Square]) -> Bool {
   are_on(quilt, given) and every b in 0..given.size, a in 0..b { given[a] < given[b] }
 }
 
@@ -32,7 +33,7 @@ pub spec fn comes_first(first: [Square], second: [Square]) -> Bool {
 
 // The starters are the fewest squares that the quilt can be finished from. Among equally small
 // sets, they're the one whose first square comes earliest, then its second, and so on.
-pub spec fn are_the_starters(quilt: Quilt, given: [Square]) -> Bool {
+pub spec fn are_the_starters(quilt: SlipQuilt, given: [Square]) -> Bool {
   is_a_set(quilt, given) and can_finish(quilt, given) and every other: List<Square> {
     if is_a_set(quilt, other) and can_finish(quilt, other) {
       given.size < other.size or (given.size == other.size and comes_first(given, other))
@@ -40,7 +41,7 @@ pub spec fn are_the_starters(quilt: Quilt, given: [Square]) -> Bool {
   }
 }
 
-pub fn find(quilt: Quilt) -> List<Square> {
+pub fn find(quilt: SlipQuilt) -> List<Square> {
   claim are_the_starters(quilt, result)
 
   for count in 0..=quilt.patches.size {
@@ -56,7 +57,7 @@ pub fn find(quilt: Quilt) -> List<Square> {
 
 // Tries each way to add later squares to `chosen` until there are `count`, earliest first. A quilt
 // has at most 16 squares, so there are at most 65,536 sets to try in all.
-fn first_that_finishes(quilt: Quilt, chosen: [Square], count: Size) -> List<Square>? {
+fn first_that_finishes(quilt: SlipQuilt, chosen: [Square], count: Size) -> List<Square>? {
   proved require is_a_set(quilt, chosen) and chosen.size <= count
   claim if result is some(found) { is_a_finishing_set(quilt, chosen, count, found) }
   claim every other: List<Square> {
@@ -82,14 +83,19 @@ fn first_that_finishes(quilt: Quilt, chosen: [Square], count: Size) -> List<Squa
 }
 
 // Whether `given` is a set of `count` squares that begins with `chosen` and can finish the quilt.
-spec fn is_a_finishing_set(quilt: Quilt, chosen: [Square], count: Int, given: [Square]) -> Bool {
+spec fn is_a_finishing_set(
+  quilt: SlipQuilt,
+  chosen: [Square],
+  count: Int,
+  given: [Square],
+) -> Bool {
   chosen.is_prefix_of(given)
     and given.size == count
     and is_a_set(quilt, given)
     and can_finish(quilt, given)
 }
 
-fn is_enough(quilt: Quilt, given: [Square]) -> Bool {
+fn is_enough(quilt: SlipQuilt, given: [Square]) -> Bool {
   proved require is_a_set(quilt, given)
   claim result == can_finish(quilt, given)
 
@@ -102,7 +108,7 @@ fn is_enough(quilt: Quilt, given: [Square]) -> Bool {
 }
 
 // Returns the given squares, and then each time the first that's sure, until none is.
-pub fn fill(quilt: Quilt, given: [Square]) -> List<Square> {
+pub fn fill(quilt: SlipQuilt, given: [Square]) -> List<Square> {
   proved require is_a_set(quilt, given)
   claim follows_from(quilt, given, result) and takes_the_first(quilt, given.size, result)
   claim are_on(quilt, result) and result.all_distinct(square => square)
@@ -125,7 +131,7 @@ pub fn fill(quilt: Quilt, given: [Square]) -> List<Square> {
 }
 
 // From `start` on, no square is laid while an earlier one in reading order is sure.
-pub spec fn takes_the_first(quilt: Quilt, start: Size, order: [Square]) -> Bool {
+pub spec fn takes_the_first(quilt: SlipQuilt, start: Size, order: [Square]) -> Bool {
   every at in start..order.size {
     every earlier in 0..order[at] { not needs_no_guess(quilt, order[..at], earlier) }
   }
@@ -133,7 +139,7 @@ pub spec fn takes_the_first(quilt: Quilt, start: Size, order: [Square]) -> Bool 
 
 // If one order gets stuck, the first `count` squares of any other are among those that it laid.
 proof fn gets_no_further(
-  quilt: Quilt,
+  quilt: SlipQuilt,
   given: [Square],
   stuck: [Square],
   order: [Square],
@@ -156,7 +162,7 @@ proof fn gets_no_further(
 }
 
 // Nobody can begin on a bare board without a guess, so a medium board has a starter to show.
-pub proof fn needs_a_starter(quilt: Quilt, given: [Square]) {
+pub proof fn needs_a_starter(quilt: SlipQuilt, given: [Square]) {
   require quilt.patches.size > 0 and can_finish(quilt, given)
 
   claim given.size > 0
@@ -164,7 +170,7 @@ pub proof fn needs_a_starter(quilt: Quilt, given: [Square]) {
 
 // A motif that the quilt doesn't have leaves its starters where they were.
 pub proof fn new_motif_keeps_the_starters(
-  quilt: Quilt,
+  quilt: SlipQuilt,
   replacement: Replacement,
   before: [Square],
   after: [Square],
@@ -203,7 +209,7 @@ proof fn tied_lists_agree(first: [Square], second: [Square], count: Int) {
   if count > 0 { tied_lists_agree(first, second, count - 1) }
 }
 
-fn first_sure(quilt: Quilt, laid: [Square]) -> Square? {
+fn first_sure(quilt: SlipQuilt, laid: [Square]) -> Square? {
   proved require are_on(quilt, laid)
   claim if result is some(square) { needs_no_guess(quilt, laid, square) }
   claim every earlier in 0..(result else quilt.patches.size) {
@@ -211,7 +217,7 @@ fn first_sure(quilt: Quilt, laid: [Square]) -> Square? {
   }
 
   for square in 0..quilt.patches.size {
-    if quilt.is_sure(laid, square) { return square }
+    if squares.is_sure(quilt, laid, square) { return square }
   }
 
   none

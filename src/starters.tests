@@ -19,7 +19,7 @@ test "filling stops when no square is sure" {
 
 // Plays as a visitor does, who sees only the board and the loose patches, and goes from the last
 // square to the first. Returns whether that fills the board.
-fn visitor_finishes(quilt: Quilt, given: [Square]) -> Bool {
+fn visitor_finishes(quilt: SlipQuilt, given: [Square]) -> Bool {
   var board = Map<(Int, Int), Patch>(), loose = List<Patch>()
   for square, patch in quilt.patches {
     if given.has(square) {
