@@ -1,8 +1,7 @@
 // Decides which patches a board shows.
 import ./layouts { Length }
 import ./patches { Patch }
-import ./slip_quilts { SlipQuilt }
-import ./squares { Square }
+import ./slip_quilts { SlipQuilt, Square }
 import ./starters { are_the_starters }
 
 pub type Level = easy | medium | hard

@@ -68,7 +68,8 @@ fn answer_slip(edition: Edition) -> Html {
     """
 }
 
-// The slip is wide, so the quilt is drawn lying on its side.
+// The slip is wide, so the upright quilt is drawn and then rotated a quarter turn clockwise. The
+// boards and hints go by SlipQuilt.of, which has to make the same turn.
 fn finished_quilt(puzzle: Puzzle) -> Html {
   faces = puzzle.sheet.answer.map(placement => placement.face(puzzle.sheet.patches))
   width = puzzle.shape.rows * patch_units + 2 * binding

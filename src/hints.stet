@@ -1,8 +1,8 @@
 // Writes the hints that a host reads out, one for each square.
 import ./editions { Edition }
 import ./patches { Patch, Side }
-import ./slip_quilts { SlipQuilt }
-import ./squares { Square }
+import ./slip_quilts { SlipQuilt, Square }
+import ./squares
 import ./starters { are_the_starters, covers, follows_from, takes_the_first }
 
 pub fn text(edition: Edition) -> Text uses nothing {

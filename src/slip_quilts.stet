@@ -1,7 +1,10 @@
 // The answer on its side, which is how the slip, the boards and the hints all show it.
-import ./layouts { Length, are_whole, cell_on_its_side, shown }
+import ./layouts { Length, Shape, are_whole, cell_on_its_side, shown }
 import ./patches { Motif, Patch, Replacement, has_motif }
 import ./puzzles { Puzzle }
+
+// Squares are numbered from 0, in reading order, as the slip shows the quilt.
+pub type Square = Size
 
 // The finished quilt as the slip shows it, with the patch that lies on each square.
 pub type SlipQuilt { pub readonly columns: Length, pub readonly patches: List<Patch> }
@@ -14,8 +17,9 @@ pub type SlipQuilt { pub readonly columns: Length, pub readonly patches: List<Pa
     are_whole(@patches[below - @columns].south, @patches[below].north)
   }
 
-// The slip shows the answer after a clockwise quarter turn, so each of its rows is one of the
-// answer's columns, read from the bottom up.
+// cutting_page.finished_quilt draws the slip itself by rotating a picture of the upright answer.
+// That has to be this same clockwise quarter turn, or the boards and hints would contradict the
+// slip. test/read_boards.py compares them.
 pub fn SlipQuilt.of(puzzle: Puzzle) -> SlipQuilt {
   // It's the puzzle's one quilt, made of the cut patches.
   claim result.columns == puzzle.shape.rows and result.patches.size == puzzle.shape.cells()
@@ -26,11 +30,20 @@ pub fn SlipQuilt.of(puzzle: Puzzle) -> SlipQuilt {
 
   shape = puzzle.shape
   patches = List.filled_by(shape.cells(), square => {
-    cell = (shape.rows - 1 - square % shape.rows) * shape.columns + square / shape.rows
-    puzzle.sheet.answer[cell].face(puzzle.sheet.patches).turned(1)
+    puzzle.sheet.answer[upright_cell(shape, square)].face(puzzle.sheet.patches).turned(1)
   })
 
   SlipQuilt { columns: shape.rows, patches }
+}
+
+// Returns the cell of the answer that's shown on this square. Each of the slip's rows is one of the
+// answer's columns, read from the bottom up.
+fn upright_cell(shape: Shape, square: Square) -> Int {
+  require square < shape.cells()
+
+  claim 0 <= result < shape.cells() and cell_on_its_side(shape, result) == square
+
+  (shape.rows - 1 - square % shape.rows) * shape.columns + square / shape.rows
 }
 
 pub fn SlipQuilt.replaced(self, replacement: Replacement) -> SlipQuilt {
@@ -48,8 +61,7 @@ pub proof fn replacing_commutes(original: Puzzle, puzzle: Puzzle, replacement: R
   prove every square in 0..shape.cells() {
     after.patches[square] == before.patches[square].replaced(replacement)
   } by {
-    cell = (shape.rows - 1 - square % shape.rows) * shape.columns + square / shape.rows
-    prove 0 <= cell < shape.cells() and cell_on_its_side(shape, cell) == square
+    cell = upright_cell(shape, square)
     placement = puzzle.sheet.answer[cell]
     prove before.patches[square] == shown(original.sheet.patches, placement).turned(1)
     prove after.patches[square] == shown(puzzle.sheet.patches, placement).turned(1)

@@ -1,10 +1,7 @@
 // The squares of a board, and when a visitor can be sure of the patch that goes on one.
 import ./layouts { Length, Placement, are_whole, shown, touch }
 import ./patches { Half, Patch, Replacement, has_motif }
-import ./slip_quilts { SlipQuilt }
-
-// Squares are numbered from 0, in reading order, as the slip shows the quilt.
-pub type Square = Size
+import ./slip_quilts { SlipQuilt, Square }
 
 pub fn row_name(row: Size) -> Char { Char(u8('A' + row)) }
 

@@ -1,7 +1,7 @@
 // Finds the fewest squares that a visitor has to be given, to finish the quilt without a guess.
 import ./patches { Replacement, has_motif }
-import ./slip_quilts { SlipQuilt }
-import ./squares { Square, are_on, needs_no_guess }
+import ./slip_quilts { SlipQuilt, Square }
+import ./squares { are_on, needs_no_guess }
 
 // Whether a visitor who's given some squares can go on to lay the others, in this order, without a
 // guess.
