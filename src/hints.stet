@@ -5,9 +5,11 @@ import ./slip_quilts { SlipQuilt, Square }
 import ./squares
 import ./starters { are_the_starters, covers, follows_from, takes_the_first }
 
+// `order` has every square, and begins with the starters, which are `given`.
+data Hints { quilt: SlipQuilt, given: List<Square>, order: List<Square> }
+
 pub fn text(edition: Edition) -> Text uses nothing {
-  quilt = SlipQuilt.of(edition.puzzle)
-  (given, order) = starters_and_order(edition)
+  Hints { quilt, given, order } = Hints.of(edition)
   var lines = """
     Hints for puzzle no. {edition.label()}. Edges go clockwise from the top.
     A right quilt may face another way. First turn it until one of its patches faces as below.
@@ -22,17 +24,20 @@ pub fn text(edition: Edition) -> Text uses nothing {
   lines
 }
 
-fn starters_and_order(edition: Edition) -> (List<Square>, List<Square>) {
+fn Hints.of(edition: Edition) -> Hints {
   // For the patches that the visitor holds, each square has one hint: the starters, and then each
   // time the first square that's sure.
   spec printed = SlipQuilt.of(edition.puzzle)
-  claim are_the_starters(printed, result.0) and follows_from(printed, result.0, result.1)
-  claim takes_the_first(printed, result.0.size, result.1)
-  claim covers(printed, result.1) and result.1.all_distinct(square => square)
+  claim result.quilt == printed
+  claim are_the_starters(printed, result.given)
+    and follows_from(printed, result.given, result.order)
+  claim takes_the_first(printed, result.given.size, result.order)
+  claim covers(printed, result.order) and result.order.all_distinct(square => square)
 
   quilt = SlipQuilt.of(edition.puzzle)
   given = starters.find(quilt)
-  (given, starters.fill(quilt, given))
+  order = starters.fill(quilt, given)
+  Hints { quilt, given, order }
 }
 
 fn edges(patch: Patch) -> Text {
