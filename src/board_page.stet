@@ -7,7 +7,7 @@ import ./cutting_page
 import ./editions { Edition }
 import ./paper { font_size_to_fit, page_height, page_width, rounded }
 import ./patches { Motif, motifs_of }
-import ./puzzles { QuiltSize, Recipe }
+import ./recipes { QuiltSize, Recipe }
 import ./slip_quilts { SlipQuilt }
 
 type Format = upright | sideways | two_parts

@@ -1,6 +1,7 @@
 import server/scenarios { run_command }
 import ./main { with_tool }
-import ./puzzles { QuiltSize, Recipe }
+import ./puzzles
+import ./recipes { QuiltSize, Recipe }
 
 test "the sheet and the slip each have all that a reprint needs" with scenarios {
   with_tool(() => {

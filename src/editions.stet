@@ -1,6 +1,7 @@
 // A puzzle as it's printed, with one of its motifs replaced if the host asked for that.
 import ./patches { Replacement, has_motif, is_redrawn }
-import ./puzzles { Puzzle, Recipe }
+import ./puzzles { Puzzle }
+import ./recipes { Recipe }
 import ./slip_quilts { SlipQuilt }
 import ./starters
 

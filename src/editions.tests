@@ -1,5 +1,6 @@
 import ./patches { Motif }
-import ./puzzles { MotifCount, QuiltSize }
+import ./puzzles
+import ./recipes { Recipe }
 import ./samples { patch_list }
 
 fn replaced(recipe: Recipe, old_motif: Motif, new_motif: Motif) -> Edition? {

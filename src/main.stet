@@ -7,19 +7,21 @@ import ./cutting_page
 import ./editions { Edition }
 import ./hints
 import ./patches { Replacement }
-import ./puzzles { MotifCount, Puzzle, QuiltSize, Recipe }
+import ./puzzles { Puzzle }
+import ./recipes { MotifCount, QuiltSize, Recipe }
 import ./refusals
 
 // Makes an edge-matching puzzle with exactly one solution, as an SVG page to print and cut out.
 data Options {
   patches: PatchCount = 9,  // how many patches: 9, 10, 12, 14, 15 or 16
-  motifs: MotifCount?,  // how many motifs; fewer is harder, and the default grows with the quilt
-  seed: u64?,  // the puzzle's number, to make the same one again; random by default
-  no_answer: Bool,  // leave off the slip that shows the finished quilt
-  board: Level?,  // make a board to lay the patches on, in place of the page; needs --seed
-  hints: Bool,  // write a hint for each square, in place of the page; needs --seed
+  // how many motifs; fewer is harder, and the default grows with the quilt
+  motifs: MotifCount?,
+  seed: u64?,             // the puzzle's number, to make the same one again; random by default
+  no_answer: Bool,        // leave off the slip that shows the finished quilt
+  board: Level?,          // make a board to lay the patches on, in place of the page; needs --seed
+  hints: Bool,            // write a hint for each square, in place of the page; needs --seed
   replace: Replacement?,  // draw one motif in place of another, as in tulip=star; needs --seed
-  out: cli.File?,  // save the output here, and don't print it
+  out: cli.File?,         // save the output here, and don't print it
 }
   where board is none or not hints, "--board and --hints can't be used together",
     board is none or seed is not none, "--board needs --seed, to say which puzzle",

@@ -3,7 +3,7 @@
 import markup
 import ./colors
 import ./drawing
-import ./puzzles { Recipe }
+import ./recipes { Recipe }
 
 // This fits inside a printer's margins on both A4 and Letter paper.
 pub const page_width = 190

@@ -5,26 +5,8 @@ import ./cutting { Sheet }
 import ./designer
 import ./layouts { Layout, Shape, is_a_turning, is_ever_whole, is_finished }
 import ./patches { Motif, Patch, Replacement, Side, Turns, are_all_different, has_motif, motifs_of }
+import ./recipes { Recipe }
 import ./solver
-
-// Fewer motifs make more false starts, so the larger quilts usually get more of them.
-pub table QuiltSize | shape: Shape                  | usual_motifs: MotifCount {
-  nine              | Shape { columns: 3, rows: 3 } | 4
-  ten               | Shape { columns: 2, rows: 5 } | 4
-  twelve            | Shape { columns: 3, rows: 4 } | 5
-  fourteen          | Shape { columns: 2, rows: 7 } | 5
-  fifteen           | Shape { columns: 3, rows: 5 } | 6
-  sixteen           | Shape { columns: 4, rows: 4 } | 6
-}
-
-pub fn QuiltSize.of_count(patches: Int) -> QuiltSize? {
-  QuiltSize.all.first_where(size => size.shape.cells() == patches)
-}
-
-// With three motifs, the larger quilts have too many rivals to count.
-pub type MotifCount = Int where 4 <= it <= 6
-
-pub data Recipe { size: QuiltSize, motifs: MotifCount, seed: u64 }
 
 pub type Puzzle { pub readonly shape: Shape, pub readonly sheet: Sheet }
   // The printed patches make a quilt, and the answer is that quilt.

@@ -1,3 +1,4 @@
+import ./recipes { QuiltSize, Recipe }
 import ./samples { layout, patch_list }
 
 test "every size makes a puzzle with the motifs that were asked for" {

@@ -1,7 +1,8 @@
 // Words the refusal of a replacement that would spoil the puzzle.
 import ./editions { Edition }
 import ./patches { Motif, Replacement, motifs_of }
-import ./puzzles { Puzzle, Recipe }
+import ./puzzles { Puzzle }
+import ./recipes { Recipe }
 
 // Says why it's refused and what to try instead. The first line begins and ends as cli's own
 // refusals do.

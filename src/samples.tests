@@ -1,7 +1,8 @@
 // Short ways for tests to write patches, layouts and quilts.
 import ./layouts { Layout, Placement }
 import ./patches { Half, Motif, Patch }
-import ./puzzles { MotifCount, QuiltSize, Recipe }
+import ./puzzles
+import ./recipes { MotifCount, QuiltSize, Recipe }
 import ./slip_quilts { SlipQuilt }
 
 // The letters a to f stand for the motifs. A capital is a top half, and a small letter a bottom

@@ -1,5 +1,5 @@
 import ./patches { Patch, Side }
-import ./puzzles { MotifCount, QuiltSize }
+import ./recipes { MotifCount, QuiltSize }
 import ./samples { quilt_of }
 
 test "one starter can be enough, and some quilts need a whole row" {
