@@ -7,7 +7,7 @@ import ./cutting_page
 import ./editions { Edition }
 import ./hints
 import ./patches { Replacement }
-import ./puzzles { Puzzle }
+import ./puzzles { Outcome, Puzzle }
 import ./recipes { MotifCount, QuiltSize, Recipe }
 import ./refusals
 
@@ -98,7 +98,7 @@ fn refuse(recipe: Recipe, puzzle: Puzzle, replacement: Replacement) -> u8 {
   2
 }
 
-fn summary(recipe: Recipe, outcome: puzzles.Outcome) -> Text {
+fn summary(recipe: Recipe, outcome: Outcome) -> Text {
   made =
     "Puzzle no. {recipe.seed} has {recipe.size.shape.cells()} patches and {recipe.motifs} motifs."
   if outcome.alterations == 0 { return "{made} They made just one quilt from the start." }
