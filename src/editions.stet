@@ -2,6 +2,7 @@
 import ./patches { Replacement, has_motif, is_redrawn }
 import ./puzzles { Puzzle }
 import ./recipes { Recipe }
+import ./replacing
 import ./slip_quilts { SlipQuilt }
 import ./starters
 
@@ -58,7 +59,7 @@ pub fn Edition.replacing(recipe: Recipe, original: Puzzle, replacement: Replacem
   }
 
   if after != before { return none }
-  puzzle = try original.replaced(replacement)
+  puzzle = try replacing.redraw(original, replacement)
   proof slip_quilts.replacing_commutes(original, puzzle, replacement)
   Edition { recipe, original, replacement, puzzle }
 }

@@ -33,8 +33,8 @@ test "a motif that the puzzle doesn't have can replace any that it has" (
       edition = Edition.replacing(recipe, original, Replacement { old_motif, new_motif })
         else panic("refused")
       expect not has_motif(edition.puzzle.sheet.patches, old_motif)
-      expect edition.puzzle.replaced(Replacement { old_motif: new_motif, new_motif: old_motif })
-        == original
+      back = Replacement { old_motif: new_motif, new_motif: old_motif }
+      expect replacing.redraw(edition.puzzle, back) == original
     }
   }
 }
@@ -61,7 +61,7 @@ test "nor if a motif would be whole across a gap on the cutting sheet" {
 test "nor if the starters would no longer finish the one quilt" {
   (recipe, replacement) = (with_all_six(0), Replacement { old_motif: :boat, new_motif: :house })
   original = puzzles.make(recipe).puzzle
-  expect original.replaced(replacement) is not none
+  expect replacing.redraw(original, replacement) is not none
   expect Edition.replacing(recipe, original, replacement) is none
 }
 

@@ -4,7 +4,7 @@ import random
 import ./cutting { Sheet }
 import ./designer
 import ./layouts { Layout, Shape, is_a_turning, is_ever_whole, is_finished }
-import ./patches { Motif, Patch, Replacement, Side, are_all_different, has_motif, motifs_of }
+import ./patches { Motif, Side, are_all_different, has_motif, motifs_of }
 import ./recipes { Recipe }
 import ./solver
 
@@ -40,7 +40,7 @@ pub type Puzzle { pub readonly shape: Shape, pub readonly sheet: Sheet }
   claim cutting.has_no_match(cutting.columns(@sheet.patches.size), @sheet.patches)
   claim cutting.faces_every_way(@sheet.answer)
 
-spec fn keeps_the_rules(shape: Shape, sheet: Sheet) -> Bool {
+pub spec fn keeps_the_rules(shape: Shape, sheet: Sheet) -> Bool {
   is_finished(shape.columns, sheet.patches, sheet.answer)
     and (every layout: Layout {
       if is_finished(shape.columns, sheet.patches, layout) {
@@ -57,7 +57,7 @@ spec fn keeps_the_rules(shape: Shape, sheet: Sheet) -> Bool {
 }
 
 // Returns none unless the sheet keeps every rule.
-fn Puzzle.of(shape: Shape, take sheet: Sheet) -> Puzzle? {
+pub fn Puzzle.of(shape: Shape, take sheet: Sheet) -> Puzzle? {
   require sheet.patches.size == shape.cells()
 
   spec given = old sheet
@@ -89,49 +89,6 @@ fn check_new(shape: Shape, motif_count: Int, take sheet: Sheet) -> Puzzle? {
 
   if motifs_of(sheet.patches).size != motif_count { return none }
   Puzzle.of(shape, sheet)
-}
-
-// Returns none if the patches would break a rule, as they may if they already have the new motif.
-pub fn Puzzle.replaced(self, replacement: Replacement) -> Puzzle? {
-  claim if result is some(puzzle) {
-    puzzle.shape == @shape
-      and puzzle.sheet.answer == @sheet.answer
-      and puzzle.sheet.patches == @sheet.patches.map(patch => patch.replaced(replacement))
-  }
-
-  claim if not has_motif(@sheet.patches, replacement.new_motif) { result is not none }
-
-  patches = @sheet.patches.map(patch => patch.replaced(replacement))
-  proof if not has_motif(@sheet.patches, replacement.new_motif) {
-    new_motif_keeps_the_rules(self, patches, replacement)
-  }
-
-  Puzzle.of(@shape, Sheet { patches, answer: @sheet.answer })
-}
-
-// A motif that the puzzle doesn't have makes no new match.
-proof fn new_motif_keeps_the_rules(puzzle: Puzzle, patches: [Patch], replacement: Replacement) {
-  require not has_motif(puzzle.sheet.patches, replacement.new_motif)
-  require patches == puzzle.sheet.patches.map(patch => patch.replaced(replacement))
-
-  claim keeps_the_rules(puzzle.shape, Sheet { patches, answer: puzzle.sheet.answer })
-
-  columns = puzzle.shape.columns
-  prove every layout: Layout {
-    is_finished(columns, patches, layout) == is_finished(columns, puzzle.sheet.patches, layout)
-  }
-
-  prove are_all_different(patches)
-  prove cutting.has_no_match(cutting.columns(patches.size), patches)
-  prove every motif: Motif {
-    if has_motif(patches, motif) { is_ever_whole(columns, patches, puzzle.sheet.answer, motif) }
-  } by {
-    was = if motif == replacement.new_motif { replacement.old_motif } else { motif }
-    if has_motif(patches, motif) {
-      prove has_motif(puzzle.sheet.patches, was)
-      prove is_ever_whole(columns, puzzle.sheet.patches, puzzle.sheet.answer, was)
-    }
-  }
 }
 
 pub data Outcome {
