@@ -1,6 +1,6 @@
 import server/scenarios { run_command }
 import ./main { with_tool }
-import ./puzzles
+import ./maker
 import ./recipes { QuiltSize, Recipe }
 
 test "the sheet and the slip each have all that a reprint needs" with scenarios {
@@ -32,6 +32,6 @@ test "the sheet and the slip both give the change, and neither draws the old mot
 
 test "patch_scale is the scale that the patches are printed at" {
   recipe = Recipe { size: each(QuiltSize.all), motifs: 6, seed: 1 }
-  sheet = cutting_sheet(Edition.plain(recipe, puzzles.make(recipe).puzzle)).text()
+  sheet = cutting_sheet(Edition.plain(recipe, maker.make(recipe).puzzle)).text()
   expect sheet.contains(" scale({patch_scale(recipe.size.shape.cells())})")
 }

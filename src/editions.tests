@@ -1,10 +1,10 @@
+import ./maker
 import ./patches { Motif }
-import ./puzzles
 import ./recipes { Recipe }
 import ./samples { patch_list }
 
 fn replaced(recipe: Recipe, old_motif: Motif, new_motif: Motif) -> Edition? {
-  Edition.replacing(recipe, puzzles.make(recipe).puzzle, Replacement { old_motif, new_motif })
+  Edition.replacing(recipe, maker.make(recipe).puzzle, Replacement { old_motif, new_motif })
 }
 
 // It has no heart and no star.
@@ -18,7 +18,7 @@ test "each patch keeps its place and facing, with top for top and bottom for bot
 
 test "replacing a motif that the puzzle doesn't have changes nothing" {
   expect replaced(seven, :heart, each(Motif.star, Motif.boat))
-    == Edition.plain(seven, puzzles.make(seven).puzzle)
+    == Edition.plain(seven, maker.make(seven).puzzle)
 }
 
 test "a motif that the puzzle doesn't have can replace any that it has" (
@@ -26,7 +26,7 @@ test "a motif that the puzzle doesn't have can replace any that it has" (
   has_five: Bool,
 ) {
   recipe = Recipe { size: :nine, motifs: if has_five { 5 } else { 4 }, seed }
-  original = puzzles.make(recipe).puzzle
+  original = maker.make(recipe).puzzle
   used = Motif.all.filter(motif => has_motif(original.sheet.patches, motif))
   for old_motif in used {
     for new_motif in Motif.all.filter(motif => not used.has(motif)) {
@@ -60,7 +60,7 @@ test "nor if a motif would be whole across a gap on the cutting sheet" {
 
 test "nor if the starters would no longer finish the one quilt" {
   (recipe, replacement) = (with_all_six(0), Replacement { old_motif: :boat, new_motif: :house })
-  original = puzzles.make(recipe).puzzle
+  original = maker.make(recipe).puzzle
   expect replacing.redraw(original, replacement) is not none
   expect Edition.replacing(recipe, original, replacement) is none
 }

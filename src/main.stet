@@ -6,8 +6,9 @@ import ./boards { Level }
 import ./cutting_page
 import ./editions { Edition }
 import ./hints
+import ./maker
 import ./patches { Replacement }
-import ./puzzles { Outcome, Puzzle }
+import ./puzzles { Puzzle }
 import ./recipes { MotifCount, QuiltSize, Recipe }
 import ./refusals
 
@@ -68,7 +69,7 @@ fn choose_recipe(options: Options) -> Recipe {
 fn main() -> u8 {
   options = read_options() catch e { return cli.report(e) }
   recipe = choose_recipe(options)
-  outcome = puzzles.make(recipe)
+  outcome = maker.make(recipe)
   edition = if options.replace is some(replacement) {
     Edition.replacing(recipe, outcome.puzzle, replacement)
       else return refuse(recipe, outcome.puzzle, replacement)
@@ -98,7 +99,7 @@ fn refuse(recipe: Recipe, puzzle: Puzzle, replacement: Replacement) -> u8 {
   2
 }
 
-fn summary(recipe: Recipe, outcome: Outcome) -> Text {
+fn summary(recipe: Recipe, outcome: maker.Outcome) -> Text {
   made =
     "Puzzle no. {recipe.seed} has {recipe.size.shape.cells()} patches and {recipe.motifs} motifs."
   if outcome.alterations == 0 { return "{made} They made just one quilt from the start." }

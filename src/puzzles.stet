@@ -1,11 +1,8 @@
-// Makes a puzzle from a recipe. Only patches that pass the final check can become a Puzzle, and
-// a page can only be made from a Puzzle.
-import random
+// The rules that every puzzle keeps, and the final check of them. Only patches that pass it can
+// become a Puzzle, and a page can only be made from a Puzzle.
 import ./cutting { Sheet }
-import ./designer
 import ./layouts { Layout, Shape, is_a_turning, is_ever_whole, is_finished }
 import ./patches { Motif, Side, are_all_different, has_motif, motifs_of }
-import ./recipes { Recipe }
 import ./solver
 
 pub type Puzzle { pub readonly shape: Shape, pub readonly sheet: Sheet }
@@ -76,7 +73,7 @@ pub fn Puzzle.of(shape: Shape, take sheet: Sheet) -> Puzzle? {
 }
 
 // The same, for a new puzzle, which also has to have as many motifs as were asked for.
-fn check_new(shape: Shape, motif_count: Int, take sheet: Sheet) -> Puzzle? {
+pub fn check_new(shape: Shape, motif_count: Int, take sheet: Sheet) -> Puzzle? {
   require sheet.patches.size == shape.cells()
 
   spec given = old sheet
@@ -89,26 +86,4 @@ fn check_new(shape: Shape, motif_count: Int, take sheet: Sheet) -> Puzzle? {
 
   if motifs_of(sheet.patches).size != motif_count { return none }
   Puzzle.of(shape, sheet)
-}
-
-pub data Outcome {
-  puzzle: Puzzle,
-  first_count: Int,  // how many quilts there were before any edge was altered
-  alterations: Int,
-}
-
-// This uses no clock, file or outside randomness, so the recipe alone decides the puzzle.
-pub fn make(recipe: Recipe) -> Outcome uses nothing {
-  // The puzzle has the shape and the number of motifs that were asked for.
-  claim result.puzzle.shape == recipe.size.shape
-  claim Motif.all.count(motif => has_motif(result.puzzle.sheet.patches, motif)) == recipe.motifs
-
-  shape = recipe.size.shape
-  var rng = random.new(recipe.seed)
-  motifs = rng.sample(Motif.all, recipe.motifs)
-  design = designer.design(shape, motifs, edit rng)
-  sheet = cutting.scramble(shape, design.patches, edit rng)
-  puzzle =
-    check_new(shape, recipe.motifs, sheet) else panic("the designed puzzle failed its final check")
-  Outcome { puzzle, first_count: design.first_count, alterations: design.alterations }
 }

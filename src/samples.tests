@@ -1,7 +1,7 @@
 // Short ways for tests to write patches, layouts and quilts.
 import ./layouts { Layout, Placement }
+import ./maker
 import ./patches { Half, Motif, Patch }
-import ./puzzles
 import ./recipes { MotifCount, QuiltSize, Recipe }
 import ./slip_quilts { SlipQuilt }
 
@@ -25,5 +25,5 @@ pub fn layout(words: Str) -> Layout {
 }
 
 pub fn quilt_of(size: QuiltSize, motifs: MotifCount, seed: u64) -> SlipQuilt {
-  SlipQuilt.of(puzzles.make(Recipe { size, motifs, seed }).puzzle)
+  SlipQuilt.of(maker.make(Recipe { size, motifs, seed }).puzzle)
 }
