@@ -121,8 +121,8 @@ whether a heart looks like a heart was checked by eye.
 - Pages, boards and hints show what was worked out, and agree with each other. No hint contradicts a right
   quilt, once it's turned as the hints say.
 - Each half meets its other half, no two halves are drawn alike, and nothing labels a patch, covers it or
-  shows which way is up. Every page fits the paper, the cut patches fit a board's squares, and a board's words
-  are clear of its squares and lines.
+  shows which way is up. Every page fits the paper, the cut patches fit a board's squares, and each part of
+  the board for 14 gives its number and level, clear of the squares and lines.
 - With `--replace`, the output gives the change and shows nothing of the old motif, and a spare motif keeps
   the hints' order. A motif is refused only where it would spoil the puzzle, and the advice is complete and
   in order.
